@@ -1,0 +1,35 @@
+import ./csv_rows { BadFile }
+
+fn problem(text: Str) -> Text {
+  _ = parse(text) catch bad { return bad.message }
+  "no problem"
+}
+
+test "a spreadsheet's export is read" {
+  text =
+    "\u{feff}Minutes, Rate ,DESTINATION\r\n10, 0.0120 ,\"Korea, South\"\r\n,,\r\n5,0, Perú \r\n"
+  expect parse(text)
+    == [Line { destination: "Korea, South", rate: 0.012 }, Line { destination: "Perú", rate: 0 }]
+}
+
+test "a repeated line counts once, and a second rate is kept" {
+  expect parse("destination,rate\nUK,0.01\nUK,0.010\nUK,0.02\n")
+    == [Line { destination: "UK", rate: 0.01 }, Line { destination: "UK", rate: 0.02 }]
+}
+
+test "a mistake is reported with its place" {
+  expect problem("") == "it has no column named destination"
+  expect problem("destination,price\n") == "it has no column named rate"
+  expect problem("destination,rate\nUK,1\n ,1\n") == "destination: can't be blank, on line 3"
+  expect problem("destination,rate\nUK,cheap\n")
+    == "rate: must be a number with at most 10 decimal places, on line 2"
+  expect problem("destination,rate\nUK,0,5\n")
+    == "a row has a different number of cells than the header, on line 2"
+}
+
+test "a rate is never rounded" {
+  expect parse("destination,rate\nUK,0.0000000001\n")[0].rate == 0.0000000001
+  expect parse("destination,rate\nUK,0.00000000011\n") fails BadFile { .. }
+}
+
+expect rate_text(0.0120) == "0.012" and rate_text(10) == "10" and rate_text(0) == "0"

@@ -1,0 +1,59 @@
+// These tests run the real main on a simulated machine, with a terminal and a disk.
+import extra/tui
+import server/scenarios {
+  CommandResult, HostProcess, becomes_true, run_command, start_command, write_file,
+}
+
+const arguments = "invoice.csv"
+const quit = "\x11"
+
+fn with_files(story: fn()) {
+  scenarios.run(
+    main,
+    autostart: false,
+    files: [("invoice.csv", "destination,rate\nUK Mob,0.012\n")],
+    story,
+  )
+}
+
+fn screen(picker: HostProcess) -> Text {
+  var pane = tui.Pane.new(80, 24, 0)
+  _ = pane.push(picker.terminal_output().bytes)
+  pane.frame(0).text()
+}
+
+// Types the keys, and waits for the screen to show the text.
+fn press(picker: HostProcess, keys: Str, expected: Str) {
+  picker.type_text(keys)
+  expect becomes_true(10s, () => screen(picker).contains(expected))
+}
+
+fn start() -> HostProcess {
+  picker = start_command(arguments, has_terminal: true)
+  press(picker, "", "Invoice")
+  picker
+}
+
+test "Ctrl-Q quits, and Ctrl-C isn't a success" with scenarios {
+  (key, exit_code) = each((quit, 0), ("\x03", 130))
+  with_files(() => {
+    picker = start()
+    picker.type_text(key)
+    expect picker.wait_for_exit(1s) == exit_code
+  })
+}
+
+test "it says why it can't start" with scenarios {
+  with_files(() => {
+    expect run_command(arguments).stderr.contains("can't use the terminal")
+    expect run_command("").exit_code == 2
+    expect run_command("lost.csv")
+      == CommandResult { exit_code: 1, stderr: "destmap: \"lost.csv\": no such file or folder\n" }
+
+    write_file("invoice.csv", "destination\n")
+    expect run_command(arguments) == CommandResult {
+      exit_code: 1,
+      stderr: "destmap: \"invoice.csv\": it has no column named rate\n",
+    }
+  })
+}
