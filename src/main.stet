@@ -1,6 +1,8 @@
 // destmap INVOICE
 //
 // Reads the files, and runs the picker on the terminal until the analyst quits.
+must be proved
+
 import cli
 import io
 import screen_io { ScreenIo }

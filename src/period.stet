@@ -1,0 +1,31 @@
+// Validity periods, and the dates that two of them share.
+import time { Date }
+
+// The end isn't included, and a period has at least one day.
+pub data Period { start: Date, end: Date } where start < end
+
+pub spec fn Period.covers(self, day: Date) -> Bool { @start <= day and day < @end }
+
+pub fn overlap(a: Period, b: Period) -> Bool {
+  // Two periods overlap exactly when each starts before the other ends.
+  claim result == (a.start < b.end and b.start < a.end)
+
+  // That is exactly when some day is in both.
+  claim result == any day: Date { a.covers(day) and b.covers(day) }
+
+  prove if a.start < b.end and b.start < a.end {
+    (a.covers(a.start) and b.covers(a.start)) or (a.covers(b.start) and b.covers(b.start))
+  }
+
+  a.start < b.end and b.start < a.end
+}
+
+pub fn shared(a: Period, b: Period) -> Period {
+  require overlap(a, b)
+  claim every day: Date { result.covers(day) == (a.covers(day) and b.covers(day)) }
+
+  Period {
+    start: if a.start < b.start { b.start } else { a.start },
+    end: if a.end < b.end { a.end } else { b.end },
+  }
+}
