@@ -1,0 +1,33 @@
+// The analyst's own groups of dialing prefixes.
+import csv
+import time { Date }
+import ./csv_rows { BadFile }
+import ./invoice { Name }
+import ./period { Period }
+import ./prefix { Prefix }
+
+// A prefix, and a period in which it belongs to a group.
+pub data Entry { prefix: Prefix, period: Period }
+
+// Each group's entries, by its name. Both are in the order of the file.
+pub type Groups = Map<Text, List<Entry>>
+
+data Row { group: Name, prefix: Text, start: Date, end: Date }
+
+Row is csv.Csv
+
+pub fn parse(text: Str) -> Groups {
+  var groups = Groups()
+  csv_rows.each_row<Row>(text, (row, line_number) => {
+    digits = prefix.parse(row.prefix)
+      else fail BadFile { message: "prefix: must be digits, on line {line_number}" }
+    if not (row.start < row.end) {
+      fail BadFile { message: "end: must be after the start, on line {line_number}" }
+    }
+
+    entry = Entry { prefix: digits, period: Period { start: row.start, end: row.end } }
+    groups.get_or_insert(row.group, []).push(entry)
+  })
+
+  groups
+}
