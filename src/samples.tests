@@ -1,0 +1,28 @@
+// A small invoice and its groups, which several modules' tests share.
+import ./groups
+import ./invoice
+import ./mapping_table { Table }
+import ./worksheet { Inputs, Worksheet }
+
+pub const invoice_csv = """
+  destination,rate
+  UK Mob,0.012
+  UK Mob O2,0.025
+  FR Fix,0.004
+  """
+
+pub const groups_csv = """
+  group,prefix,start,end
+  United Kingdom Mobile,447,2027-01-01,2027-02-01
+  United Kingdom O2,4478,2027-01-15,2027-03-01
+  United Kingdom O2 from February,4478,2027-02-01,2027-03-01
+  France Fixed,331,2026-01-01,2028-01-01
+  France Fixed,332,2026-06-01,2027-06-01
+  """
+
+pub fn table_of(mappings: [(Text, Text)]) -> Table { Table { mappings: Map.of_pairs(mappings) } }
+
+pub fn sheet_for(invoice_text: Str, mappings: [(Text, Text)] = []) -> Worksheet {
+  inputs = Inputs { lines: invoice.parse(invoice_text), groups: groups.parse(groups_csv) }
+  Worksheet.new(Frozen.of(inputs), table_of(mappings))
+}

@@ -1,0 +1,53 @@
+import ./samples { invoice_csv, sheet_for, table_of }
+
+const mobile = "United Kingdom Mobile"
+const o2 = "United Kingdom O2"
+const later_o2 = "United Kingdom O2 from February"
+
+test "a mapping that clashes is refused in either order, and changes nothing" {
+  (first, second) =
+    each((("UK Mob", mobile), ("UK Mob O2", o2)), (("UK Mob O2", o2), ("UK Mob", mobile)))
+  var sheet = sheet_for(invoice_csv)
+  sheet.map(first.0, first.1)
+  expect sheet.map(second.0, second.1) fails Clash { .. }
+  expect sheet.table == table_of([(first.0, first.1)])
+  expect sheet.status(first.0) == :mapped(first.1) and sheet.status(second.0) == :unmapped
+}
+
+test "a refusal leaves the name's earlier mapping" {
+  var sheet = sheet_for(invoice_csv, [("UK Mob", mobile)])
+  sheet.map("UK Mob O2", later_o2)
+  expect sheet.map("UK Mob O2", o2) fails Clash { .. }
+  expect sheet.status("UK Mob O2") == :mapped(later_o2)
+}
+
+test "names can share a group only if they share a rate" {
+  var sheet = sheet_for("destination,rate\nA,0.01\nB,0.010\nC,0.02\n", [("A", mobile)])
+  sheet.map("B", mobile)
+  expect sheet.map("C", mobile) fails Clash { .. }
+}
+
+test "a name that's billed at two rates clashes with itself" {
+  var sheet = sheet_for("destination,rate\nA,0.01\nA,0.02\n")
+  expect sheet.map("A", mobile) fails Clash { .. }
+}
+
+test "a name that isn't on this invoice keeps its mapping, and clashes with nothing" {
+  var sheet = sheet_for(invoice_csv, [("Last month", mobile)])
+  sheet.map("UK Mob O2", o2)
+  expect sheet.table == table_of([("Last month", mobile), ("UK Mob O2", o2)])
+}
+
+test "saved mappings that now clash are both refused, until either is changed" {
+  var sheet = sheet_for(invoice_csv, [("UK Mob", mobile), ("UK Mob O2", o2)])
+  expect sheet.status("UK Mob") is :refused(_, _) and sheet.status("UK Mob O2") is :refused(_, _)
+
+  // They don't hold up the rest of the invoice.
+  sheet.map("FR Fix", "France Fixed")
+  if each(true, false) { sheet.unmap("UK Mob O2") } else { sheet.map("UK Mob O2", later_o2) }
+  expect sheet.status("UK Mob") == :mapped(mobile)
+}
+
+test "a saved mapping can outlive its group" {
+  expect sheet_for(invoice_csv, [("UK Mob", "Gone")]).status("UK Mob") == :group_missing("Gone")
+}
