@@ -1,0 +1,72 @@
+import json
+import system { FakeDisk }
+import tasks
+import ./clash { Clash }
+import ./samples { invoice_csv, sheet_for, table_of }
+
+with Fs, Disk, FileInfo, FileControl = FakeDisk.new()
+
+const uk: (Text, Text) = ("UK Mob", "United Kingdom Mobile")
+const o2: (Text, Text) = ("UK Mob O2", "United Kingdom O2")
+const france: (Text, Text) = ("FR Fix", "France Fixed")
+
+fn save(edit sheet: Worksheet, mapping: (Text, Text)) {
+  change("table.json", edit sheet, (edit draft) => draft.map(mapping.0, mapping.1))
+}
+
+test "the table starts empty, and each change is saved" {
+  expect load("table.json") == Table.new()
+  var sheet = sheet_for(invoice_csv)
+  save(edit sheet, uk)
+  expect load("table.json") == table_of([uk]) and sheet.table == table_of([uk])
+}
+
+test "a mapping is checked against those that another run has saved" {
+  var first = sheet_for(invoice_csv), second = sheet_for(invoice_csv)
+  save(edit first, uk)
+  expect save(edit second, o2) fails Clash { .. }
+  expect load("table.json") == table_of([uk]) and second.table == table_of([uk])
+}
+
+test "a change that can't be saved isn't made" {
+  var sheet = sheet_for(invoice_csv)
+  save(edit sheet, uk)
+  Fs.free_bytes = 0
+  expect save(edit sheet, france) fails io.Error { reason: :full, .. }
+  expect load("table.json") == table_of([uk]) and sheet.table == table_of([uk])
+}
+
+test "a file that has been damaged is left alone" {
+  var sheet = sheet_for(invoice_csv)
+  io.save("table.json", "half a table")
+  expect save(edit sheet, uk) fails json.Error { .. }
+  expect io.read_text("table.json") == "half a table"
+}
+
+test "a file that has disappeared is written again in full" {
+  var sheet = sheet_for(invoice_csv)
+  save(edit sheet, uk)
+  io.remove("table.json")
+  save(edit sheet, france)
+  expect load("table.json") == table_of([uk, france])
+}
+
+test "a power cut leaves the old table or the new one, and the new one if the save succeeded" {
+  var sheet = sheet_for(invoice_csv)
+  save(edit sheet, uk)
+  Disk.power_loss_after = each(0..15)
+  save(edit sheet, france) catch _ {}
+  Disk.restart(each(0..10))
+  expect [sheet.table, table_of([uk, france])].has(load("table.json"))
+}
+
+test "runs that save at once lose nothing, and only one of two that clash is accepted" {
+  accepted = simulate(only: [], () => tasks.map([uk, o2, france], mapping => {
+    var sheet = sheet_for(invoice_csv)
+    save(edit sheet, mapping) catch Clash(_) { return false }
+    true
+  }))
+
+  expect accepted[0] != accepted[1] and accepted[2]
+  expect load("table.json") == table_of([if accepted[0] { uk } else { o2 }, france])
+}
