@@ -1,6 +1,6 @@
 // A partner's invoice: its destination names, and the rates that it bills for them.
 import csv
-import ./csv_rows
+import ./csv_rows { BadFile }
 
 // A rate with more places than this is refused. Rounding it could make two rates look the same.
 pub type Rate = Decimal(10)
@@ -17,5 +17,6 @@ pub fn rate_text(rate: Rate) -> Text { rate.text().without_trailing_zeros() }
 pub fn parse(text: Str) -> List<Line> {
   var lines = Set<Line>()
   csv_rows.each_row<Line>(text, (line, _) => { _ = lines.add(line) })
+  if lines.is_empty() { fail BadFile { message: "it has no destinations" } }
   lines.keys()
 }

@@ -1,5 +1,3 @@
-import ./csv_rows { BadFile }
-
 fn problem(text: Str) -> Text {
   _ = parse(text) catch bad { return bad.message }
   "no problem"
@@ -19,6 +17,7 @@ test "a repeated line counts once, and a second rate is kept" {
 
 test "a mistake is reported with its place" {
   expect problem("") == "it has no column named destination"
+  expect problem("destination,rate\n") == "it has no destinations"
   expect problem("destination,price\n") == "it has no column named rate"
   expect problem("destination,rate\nUK,1\n ,1\n") == "destination: can't be blank, on line 3"
   expect problem("destination,rate\nUK,cheap\n")

@@ -1,25 +1,32 @@
-// destmap INVOICE
+// destmap INVOICE GROUPS TABLE
 //
 // Reads the files, and runs the picker on the terminal until the analyst quits.
 must be proved
 
 import cli
 import io
+import json
 import screen_io { ScreenIo }
 import system
 import terminal
 import extra/term_ui as ui
 import ./app { App }
 import ./csv_rows { BadFile }
+import ./groups
 import ./invoice
+import ./mapping_table { Table }
+import ./table_file
 import ./view
+import ./worksheet { Inputs, Worksheet }
 
 // Maps the destination names on a partner's invoice to your groups of dialing prefixes.
 data Options {
   invoice: cli.File,  // a CSV file with the columns destination and rate
+  groups: cli.File,   // a CSV file with the columns group, prefix, start and end
+  table: cli.File,    // this partner's mapping table, which is created if it's missing
 }
 
-Options is cli.Cli { invoice as "INVOICE" }
+Options is cli.Cli { invoice as "INVOICE", groups as "GROUPS", table as "TABLE" }
 
 // How long the program has to finish after a signal such as SIGTERM.
 const time_to_stop = 5s
@@ -33,16 +40,35 @@ fn read_csv<T: Owned>(path: Path, parse: fn(Str) -> T fails BadFile) -> T {
   }
 }
 
+fn load_table(path: Path) -> Table {
+  table_file.load(path) catch e {
+    match e {
+      io.Error(problem) => fail CantStart { message: "{problem}" }
+      json.Error(problem) => fail CantStart {
+        message: "{path.display()} isn't a mapping table: {problem}",
+      }
+    }
+  }
+}
+
 fn load(options: Options) -> App {
-  App { lines: read_csv(options.invoice.path(), invoice.parse) }
+  inputs = Inputs {
+    lines: read_csv(options.invoice.path(), invoice.parse),
+    groups: read_csv(options.groups.path(), groups.parse),
+  }
+
+  App.new(Worksheet.new(Frozen.of(inputs), load_table(options.table.path())))
 }
 
 // Takes over the terminal, runs the view until it ends, and then puts the terminal back.
 fn run_on_screen(edit app: App) -> ui.Ending {
   (ending, received) = terminal.full_screen(time_to_stop, screen => with ScreenIo = screen.io() {
-    ui.run(edit app, (edit draft, edit provider) => with ui.View = edit provider {
-      view.show(edit draft)
-    })
+    // With the mouse off, the terminal lets the analyst select and copy a refusal.
+    ui.run(
+      edit app,
+      ui.Options { uses_mouse: false },
+      (edit draft, edit provider) => with ui.View = edit provider { view.show(edit draft) },
+    )
   })
 
   // If a signal stopped the program, it exits by that signal once main has returned.

@@ -3,15 +3,16 @@ import extra/tui
 import server/scenarios {
   CommandResult, HostProcess, becomes_true, run_command, start_command, write_file,
 }
+import ./samples { groups_csv, invoice_csv }
 
-const arguments = "invoice.csv"
+const arguments = "invoice.csv groups.csv table.json"
 const quit = "\x11"
 
 fn with_files(story: fn()) {
   scenarios.run(
     main,
     autostart: false,
-    files: [("invoice.csv", "destination,rate\nUK Mob,0.012\n")],
+    files: [("invoice.csv", invoice_csv), ("groups.csv", groups_csv)],
     story,
   )
 }
@@ -47,8 +48,12 @@ test "it says why it can't start" with scenarios {
   with_files(() => {
     expect run_command(arguments).stderr.contains("can't use the terminal")
     expect run_command("").exit_code == 2
-    expect run_command("lost.csv")
+    expect run_command("lost.csv groups.csv table.json")
       == CommandResult { exit_code: 1, stderr: "destmap: \"lost.csv\": no such file or folder\n" }
+
+    // An input that's given as the table by mistake is never written over.
+    mixed_up = run_command("invoice.csv groups.csv groups.csv")
+    expect mixed_up.exit_code == 1 and mixed_up.stderr.contains("isn't a mapping table")
 
     write_file("invoice.csv", "destination\n")
     expect run_command(arguments) == CommandResult {

@@ -24,7 +24,7 @@ pub fn change<E>(path: Path, edit sheet: Worksheet, make_change: fn(edit Workshe
       if latest != sheet.table { sheet = Worksheet.new(sheet.inputs, latest) }
     }
 
-    changed = sheet
+    changed = copy sheet
     make_change(edit changed)
     mapping_table.encode(changed.table).into_bytes()
   })

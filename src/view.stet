@@ -1,28 +1,112 @@
 // What the screen shows, and what each key does.
 import extra/term_ui as ui
-import ./app { App }
-import ./invoice { rate_text }
+import extra/tui { Style }
+import ./app { App, Direction }
+import ./invoice { Rate, rate_text }
+import ./worksheet { Status }
+
+const plain = Style {}
+const muted = Style { dim: true }
+const good = Style { color: :green }
+const bad = Style { color: :red, bold: true }
 
 const invoice_columns = [
   ui.TableColumn { title: "Destination" },
   ui.TableColumn { title: "Rate", width: :fit },
+  ui.TableColumn { title: "Group" },
 ]
 
 // This runs again after every key, so it changes the state only inside a handler.
 pub fn show(edit app: App) {
-  ui.panel("Invoice", () => {
-    app.selected_line = ui.table_list(
-      "invoice",
-      invoice_columns,
-      app.lines.size,
-      app.selected_line,
-      (row, column) => {
-        line = app.lines[row]
-        ui.label(if column == 0 { line.destination } else { rate_text(line.rate) })
-      },
-    )
-  })
+  invoice_panel(edit app)
+  prefixes_panel(app)
+  status_message(app)
 
+  if ui.is_pressed(:tab, help: "next unmapped") { app.step_to_unmapped(:forward) }
+  if ui.is_pressed(:tab, mods: :shift) { app.step_to_unmapped(:backward) }
   if ui.is_pressed(:char('q'), mods: :ctrl, help: "quit") { ui.quit() }
   ui.key_help()
+}
+
+fn invoice_panel(edit app: App) {
+  ui.panel("Invoice: {app.mapped_count()} of {app.lines().size} mapped", () => {
+    // These keys are taken first, or the table would page through the invoice with them.
+    if ui.is_pressed(:page_down) { page_prefixes(:forward) }
+    if ui.is_pressed(:page_up) { page_prefixes(:backward) }
+
+    selected = ui.table_list(
+      "invoice",
+      invoice_columns,
+      app.lines().size,
+      app.selected_line,
+      takes_focus: false,
+      (row, column) => {
+        line = app.lines()[row]
+        match column {
+          0 => ui.label(line.destination)
+          1 => ui.label(rate_text(line.rate))
+          else => status_cell(app.sheet.status(line.destination))
+        }
+      },
+    )
+    if selected != app.selected_line { app.select_line(selected) }
+  })
+}
+
+fn status_cell(status: Status) {
+  match status {
+    :unmapped => ui.label("(unmapped)", style: muted)
+    :mapped(group) => ui.label(group, style: good)
+    :refused(group, _) => ui.label("(refused) {group}", style: bad)
+    :group_missing(group) => ui.label("(missing) {group}", style: bad)
+  }
+}
+
+fn prefixes_panel(app: App) {
+  line = app.line()
+  match app.sheet.status(line.destination) {
+    :mapped(group) => prefix_table(app, "Mapped", group, line.rate)
+    :refused(group, _) => prefix_table(app, "Refused", group, line.rate)
+    :unmapped | :group_missing(_) => ui.panel("Prefixes", width: :fill, height: :fill, () => {
+      ui.text("This name has no group yet.", style: muted)
+    })
+  }
+}
+
+// The partner's rate, beside each of a group's prefixes and its period.
+fn prefix_table(app: App, heading: Str, group: Str, rate: Rate) {
+  entries = app.sheet.inputs.groups.get(group) else panic("the group was found by its name")
+  ui.panel("{heading}: {group}", width: :fill, height: :fill, () => {
+    prefix_row("Prefix", "From", "Until", "Rate", Style { bold: true })
+    ui.scroll_list("prefixes", entries.size, takes_focus: false, row => {
+      entry = entries[row]
+      prefix_row(entry.prefix, "{entry.period.start}", "{entry.period.end}", rate_text(rate), plain)
+    })
+
+    if ui.has_changed("group", group) { ui.scroll_to("prefixes", 0) }
+  })
+}
+
+fn prefix_row(digits: Str, start: Str, end: Str, rate: Str, style: Style) {
+  ui.label("{digits.pad_end(11)} {start.pad_end(10)}  {end.pad_end(10)}  {rate}", style: style)
+}
+
+fn page_prefixes(direction: Direction) {
+  (first, end) = ui.visible_items("prefixes")
+  ui.scroll_by("prefixes", (end - first) * direction.step)
+}
+
+// It keeps its height when it's empty, so that the panels don't jump.
+fn status_message(app: App) {
+  ui.column(
+    height: :fixed(3),
+    padding: (1, 0),
+    () => match app.sheet.status(app.line().destination) {
+      :refused(_, clash) =>
+        ui.text("The saved mapping is refused. {clash.explanation()}", style: bad)
+      :group_missing(group) =>
+        ui.text("The saved group, \"{group}\", no longer exists.", style: bad)
+      :unmapped | :mapped(_) => {}
+    },
+  )
 }

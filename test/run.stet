@@ -27,7 +27,9 @@ fn main() {
   }
 
   io.save("invoice.csv", "destination,rate\nUK Mobile,0.012\n")
-  :started(child) = exec.start("{program} invoice.csv", options) else panic("it didn't start")
+  io.save("groups.csv", "group,prefix,start,end\nBritain,447,2027-01-01,2027-02-01\n")
+  :started(child) =
+    exec.start("{program} invoice.csv groups.csv table.json", options) else panic("it didn't start")
   terminal = Exec.stream(child, :input) else panic("it has no terminal")
   var screen = tui.Pane.new(80, 24, 0)
   wait_for(terminal, edit screen, "UK Mobile")
