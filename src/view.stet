@@ -19,7 +19,11 @@ const invoice_columns = [
 // This runs again after every key, so it changes the state only inside a handler.
 pub fn show(edit app: App) {
   invoice_panel(edit app)
-  prefixes_panel(app)
+  ui.row(() => {
+    search_panel(edit app)
+    prefixes_panel(app)
+  })
+
   status_message(app)
 
   if ui.is_pressed(:tab, help: "next unmapped") { app.step_to_unmapped(:forward) }
@@ -30,10 +34,6 @@ pub fn show(edit app: App) {
 
 fn invoice_panel(edit app: App) {
   ui.panel("Invoice: {app.mapped_count()} of {app.lines().size} mapped", () => {
-    // These keys are taken first, or the table would page through the invoice with them.
-    if ui.is_pressed(:page_down) { page_prefixes(:forward) }
-    if ui.is_pressed(:page_up) { page_prefixes(:backward) }
-
     selected = ui.table_list(
       "invoice",
       invoice_columns,
@@ -62,8 +62,38 @@ fn status_cell(status: Status) {
   }
 }
 
+// The input always has the focus, so this panel gets a key first. Up and Down move through the
+// matches while there's a search, and otherwise go on to the invoice.
+fn search_panel(edit app: App) {
+  ui.panel("Find a group", width: :percent(40), height: :fill, () => {
+    // These keys are taken here, or one of the other lists would page with them.
+    if ui.is_pressed(:page_down) { page_prefixes(:forward) }
+    if ui.is_pressed(:page_up) { page_prefixes(:backward) }
+
+    var typed = copy app.search.typed
+    _ = ui.text_input("search", edit typed, placeholder: "type part of its name")
+    if typed != app.search.typed { app.set_typed(typed) }
+    if app.search.is_active() { match_list(edit app) }
+  })
+}
+
+fn match_list(edit app: App) {
+  if app.search.match_count() == 0 { ui.label("No group matches.", style: muted) }
+  selected = ui.list(
+    "matches",
+    app.search.match_count(),
+    app.search.selected,
+    takes_focus: false,
+    row => ui.label(app.search.match_at(row)),
+  )
+  if selected != app.search.selected { app.select_match(selected) }
+  if ui.is_pressed(:escape, help: "clear") { app.set_typed("") }
+}
+
 fn prefixes_panel(app: App) {
   line = app.line()
+  if app.search.choice() is some(group) { return prefix_table(app, "Preview", group, line.rate) }
+
   match app.sheet.status(line.destination) {
     :mapped(group) => prefix_table(app, "Mapped", group, line.rate)
     :refused(group, _) => prefix_table(app, "Refused", group, line.rate)
@@ -77,7 +107,7 @@ fn prefixes_panel(app: App) {
 fn prefix_table(app: App, heading: Str, group: Str, rate: Rate) {
   entries = app.sheet.inputs.groups.get(group) else panic("the group was found by its name")
   ui.panel("{heading}: {group}", width: :fill, height: :fill, () => {
-    prefix_row("Prefix", "From", "Until", "Rate", Style { bold: true })
+    prefix_row("Prefix", "Start", "End (excl.)", "Rate", Style { bold: true })
     ui.scroll_list("prefixes", entries.size, takes_focus: false, row => {
       entry = entries[row]
       prefix_row(entry.prefix, "{entry.period.start}", "{entry.period.end}", rate_text(rate), plain)
@@ -88,7 +118,7 @@ fn prefix_table(app: App, heading: Str, group: Str, rate: Rate) {
 }
 
 fn prefix_row(digits: Str, start: Str, end: Str, rate: Str, style: Style) {
-  ui.label("{digits.pad_end(11)} {start.pad_end(10)}  {end.pad_end(10)}  {rate}", style: style)
+  ui.label("{digits.pad_end(11)} {start.pad_end(10)}  {end.pad_end(11)} {rate}", style: style)
 }
 
 fn page_prefixes(direction: Direction) {

@@ -2,6 +2,7 @@
 import ./samples { invoice_csv, sheet_for }
 
 const down = "\x1b[B"
+const escape = "\x1b"
 const shift_tab = "\x1b[Z"
 const page_down = "\x1b[6~"
 
@@ -57,4 +58,23 @@ test "saved mappings that this invoice can't use count as unmapped, and say why"
   expect screen.contains("0 of 3 mapped") and screen.contains("(refused) United Kingdom O2")
   expect screen.contains("Prefixes 447 and 4478 overlap from 2027-01-15 until 2027-02-01")
   expect picker.press("\t\t").contains(`The saved group, "Gone", no longer exists.`)
+}
+
+test "typing previews the best match, and Down moves through the matches" {
+  var picker = Picker.new()
+  expect picker.press("o2").contains("4478 2027-01-15 2027-03-01 0.012")
+  expect picker.press(down).contains("Preview: United Kingdom O2 from February")
+  expect picker.go(down + down) == "UK Mob"
+}
+
+test "Down stays on the name when nothing matches" {
+  var picker = Picker.new()
+  expect picker.press("zz").contains("No group matches.")
+  expect picker.go(down) == "UK Mob"
+}
+
+test "Escape clears the search, and so does moving to another name" {
+  var picker = Picker.new()
+  expect picker.press("o2").contains("Preview")
+  expect not picker.press(each(escape, "\t")).contains("Preview")
 }

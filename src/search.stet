@@ -1,0 +1,35 @@
+// Finds groups by parts of their names.
+import unicode
+import extra/fuzzy
+
+pub type Search {
+  names: Frozen<List<Text>>,
+  pub readonly typed: Text = "",
+  matches: Frozen<List<Size>> = Frozen.of([]),  // positions in `names`, with the best first
+  pub readonly selected: Size = 0,
+}
+
+pub fn Search.new(take names: List<Text>) -> Search { Search { names: Frozen.of(names) } }
+
+// Nothing matches until something is typed, so that a stray Enter can't pick a group. A space by
+// itself matches them all.
+pub fn Search.set_typed(edit self, typed: Str) {
+  // A capital would make the query match by case, and partners' names are often in capitals.
+  query = fuzzy.query(unicode.lower(typed))
+  limit = if typed.is_empty() { 0 } else { @names.size }
+  @matches = Frozen.of(query.best_match_indexes(@names.value, limit))
+  @typed = typed
+  @selected = 0
+}
+
+pub fn Search.is_active(self) -> Bool { not @typed.is_empty() }
+
+pub fn Search.match_count(self) -> Size { @matches.size }
+
+pub fn Search.match_at(self, row: Size) -> Str { @names.value[@matches.value[row]] }
+
+pub fn Search.select(edit self, row: Size) { @selected = row }
+
+pub fn Search.choice(self) -> Str? {
+  if @selected < @match_count() { @match_at(@selected) } else { none }
+}
