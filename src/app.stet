@@ -1,13 +1,21 @@
 // The state of the picker, and what the analyst can do to it.
+import io
+import json
+import ./clash { Clash }
 import ./invoice { Line }
 import ./search { Search }
+import ./table_file
 import ./worksheet { Worksheet }
+
+// How the last change ended.
+pub type Outcome = saved | removed(group: Text) | refused(Clash) | not_saved(reason: Text)
 
 // This is copied for every key, so its large parts are Frozen.
 pub type App {
   pub readonly sheet: Frozen<Worksheet>,
   pub readonly selected_line: Size = 0,
   pub readonly search: Search,
+  pub readonly outcome: Outcome? = none,  // shown until the analyst types or moves
 }
 
 pub table Direction | step: Int {
@@ -27,13 +35,19 @@ pub fn App.lines(self) -> [Line] { @sheet.inputs.lines }
 pub fn App.line(self) -> read Line { @lines()[@selected_line] }
 
 // A saved mapping that can't be used with this invoice doesn't count.
-fn App.is_mapped(self, line: Line) -> Bool { @sheet.status(line.destination) is :mapped(_) }
+pub fn App.is_mapped(self, line: Line) -> Bool { @sheet.status(line.destination) is :mapped(_) }
 
 pub fn App.mapped_count(self) -> Size { @lines().count(line => @is_mapped(line)) }
 
-pub fn App.set_typed(edit self, typed: Str) { @search.set_typed(typed) }
+pub fn App.set_typed(edit self, typed: Str) {
+  @search.set_typed(typed)
+  @outcome = none
+}
 
-pub fn App.select_match(edit self, row: Size) { @search.select(row) }
+pub fn App.select_match(edit self, row: Size) {
+  @search.select(row)
+  @outcome = none
+}
 
 // What was typed for one name isn't carried over to another.
 pub fn App.select_line(edit self, row: Size) {
@@ -48,4 +62,43 @@ pub fn App.step_to_unmapped(edit self, direction: Direction) {
     row = (@selected_line + distance * direction.step).floor_mod(count)
     if not @is_mapped(@lines()[row]) { return @select_line(row) }
   }
+}
+
+// Maps the selected name to the chosen group. The name stays selected, to show the result. After a
+// refusal the search stays too, so that another match can be tried.
+pub fn App.accept(edit self, table_path: Path) {
+  group: Text = @search.choice() else return
+  @save_change(table_path, :saved, (edit sheet, name) => sheet.map(name, group))
+}
+
+pub fn App.unmap(edit self, table_path: Path) {
+  group = @sheet.table.mappings.get(@line().destination) else return
+  @save_change(table_path, :removed(group), (edit sheet, name) => sheet.unmap(name))
+}
+
+fn App.save_change(
+  edit self,
+  table_path: Path,
+  take success: Outcome,
+  change: fn(edit Worksheet, Str) fails Clash,
+) {
+  var sheet = copy @sheet.value
+  @outcome = {
+    table_file.change(
+      table_path,
+      edit sheet,
+      (edit draft) => change(edit draft, @line().destination),
+    )
+    @search.set_typed("")
+    success
+  } catch e {
+    match e {
+      Clash(found) => :refused(found)
+      io.Error(problem) => :not_saved("{problem}")
+      json.Error(problem) => :not_saved("the file is no longer a mapping table: {problem}")
+    }
+  }
+
+  // Even after a failure, the sheet may have gained another run's mappings.
+  @sheet = Frozen.of(sheet)
 }

@@ -61,13 +61,15 @@ fn load(options: Options) -> App {
 }
 
 // Takes over the terminal, runs the view until it ends, and then puts the terminal back.
-fn run_on_screen(edit app: App) -> ui.Ending {
+fn run_on_screen(edit app: App, table_path: Path) -> ui.Ending {
   (ending, received) = terminal.full_screen(time_to_stop, screen => with ScreenIo = screen.io() {
     // With the mouse off, the terminal lets the analyst select and copy a refusal.
     ui.run(
       edit app,
       ui.Options { uses_mouse: false },
-      (edit draft, edit provider) => with ui.View = edit provider { view.show(edit draft) },
+      (edit draft, edit provider) => with ui.View = edit provider {
+        view.show(edit draft, table_path)
+      },
     )
   })
 
@@ -79,10 +81,11 @@ fn run_on_screen(edit app: App) -> ui.Ending {
 fn main() -> u8 {
   options = cli.read<Options>("destmap") catch e { return cli.report(e) }
   var app = load(options) catch problem { return io.report(1, "destmap: {problem.message}") }
-  ending = run_on_screen(edit app) catch e {
+  ending = run_on_screen(edit app, options.table.path()) catch e {
     return io.report(1, "destmap: can't use the terminal: {e}")
   }
 
+  // Each change was saved as it was made, so there is nothing left to do.
   match ending {
     :quit => 0
     :interrupted => 130  // as a shell reports Ctrl-C

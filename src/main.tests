@@ -62,3 +62,24 @@ test "it says why it can't start" with scenarios {
     }
   })
 }
+
+test "a mapping survives a kill, and is used for the next invoice at its new rate" with scenarios {
+  with_files(() => {
+    first = start()
+    press(first, "uk mob\r", "Saved.")
+    first.signal(:kill)
+
+    write_file("invoice.csv", "destination,rate\nUK Mob,0.0135\n")
+    press(start(), "", "2027-02-01  0.0135")
+  })
+}
+
+test "two analysts can share a table" with scenarios {
+  with_files(() => {
+    (first, second) = (start(), start())
+    press(first, "uk mob\r", "Saved.")
+    press(second, "\to2\r", "Refused. Prefixes 4478 and 447")
+    press(second, "\tfrance\r", "2 of 3 mapped")
+    press(start(), "", "2 of 3 mapped")
+  })
+}

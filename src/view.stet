@@ -1,7 +1,7 @@
 // What the screen shows, and what each key does.
 import extra/term_ui as ui
 import extra/tui { Style }
-import ./app { App, Direction }
+import ./app { App, Direction, Outcome }
 import ./invoice { Rate, rate_text }
 import ./worksheet { Status }
 
@@ -17,17 +17,21 @@ const invoice_columns = [
 ]
 
 // This runs again after every key, so it changes the state only inside a handler.
-pub fn show(edit app: App) {
+pub fn show(edit app: App, table_path: Path) {
   invoice_panel(edit app)
   ui.row(() => {
-    search_panel(edit app)
+    search_panel(edit app, table_path)
     prefixes_panel(app)
   })
 
-  status_message(app)
+  // This keeps its height when it's empty, so that the panels don't jump.
+  ui.column(height: :fixed(3), padding: (1, 0), () => {
+    if app.outcome is some(outcome) { outcome_message(app, outcome) } else { status_message(app) }
+  })
 
   if ui.is_pressed(:tab, help: "next unmapped") { app.step_to_unmapped(:forward) }
   if ui.is_pressed(:tab, mods: :shift) { app.step_to_unmapped(:backward) }
+  if ui.is_pressed(:char('x'), mods: :ctrl, help: "unmap") { app.unmap(table_path) }
   if ui.is_pressed(:char('q'), mods: :ctrl, help: "quit") { ui.quit() }
   ui.key_help()
 }
@@ -64,15 +68,19 @@ fn status_cell(status: Status) {
 
 // The input always has the focus, so this panel gets a key first. Up and Down move through the
 // matches while there's a search, and otherwise go on to the invoice.
-fn search_panel(edit app: App) {
+fn search_panel(edit app: App, table_path: Path) {
   ui.panel("Find a group", width: :percent(40), height: :fill, () => {
     // These keys are taken here, or one of the other lists would page with them.
     if ui.is_pressed(:page_down) { page_prefixes(:forward) }
     if ui.is_pressed(:page_up) { page_prefixes(:backward) }
 
     var typed = copy app.search.typed
-    _ = ui.text_input("search", edit typed, placeholder: "type part of its name")
+    is_entered = ui.text_input("search", edit typed, placeholder: "type part of its name")
     if typed != app.search.typed { app.set_typed(typed) }
+    if is_entered {
+      if app.search.is_active() { app.accept(table_path) } else { app.step_to_unmapped(:forward) }
+    }
+
     if app.search.is_active() { match_list(edit app) }
   })
 }
@@ -126,17 +134,31 @@ fn page_prefixes(direction: Direction) {
   ui.scroll_by("prefixes", (end - first) * direction.step)
 }
 
-// It keeps its height when it's empty, so that the panels don't jump.
+fn outcome_message(app: App, outcome: Outcome) {
+  match outcome {
+    :saved => ui.text("Saved. {next_step(app)}", style: good)
+    :removed(group) => ui.text("The mapping to \"{group}\" is removed.", style: good)
+    :refused(clash) => ui.text("Refused. {clash.explanation()}", style: bad)
+    :not_saved(reason) => ui.text("Couldn't save the change: {reason}", style: bad)
+  }
+}
+
 fn status_message(app: App) {
-  ui.column(
-    height: :fixed(3),
-    padding: (1, 0),
-    () => match app.sheet.status(app.line().destination) {
-      :refused(_, clash) =>
-        ui.text("The saved mapping is refused. {clash.explanation()}", style: bad)
-      :group_missing(group) =>
-        ui.text("The saved group, \"{group}\", no longer exists.", style: bad)
-      :unmapped | :mapped(_) => {}
-    },
-  )
+  match app.sheet.status(app.line().destination) {
+    :refused(_, clash) => ui.text("The saved mapping is refused. {clash.explanation()}", style: bad)
+    :group_missing(group) => ui.text("The saved group, \"{group}\", no longer exists.", style: bad)
+    :unmapped | :mapped(_) => ui.text(next_step(app), style: muted)
+  }
+}
+
+fn next_step(app: App) -> Text {
+  name = app.line().destination
+  if app.search.choice() is some(group) { return "Enter maps \"{name}\" to \"{group}\"." }
+  if app.search.is_active() {
+    return "Try fewer letters. A space by itself lists every group."
+  }
+
+  if not app.is_mapped(app.line()) { return "Type part of a group's name, to map \"{name}\"." }
+  if app.mapped_count() == app.lines().size { return "Every name is mapped." }
+  "Enter goes to the next unmapped name."
 }

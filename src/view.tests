@@ -1,8 +1,13 @@
 // A Session runs the view with no terminal.
-import ./samples { invoice_csv, sheet_for }
+import system { FakeDisk }
+import ./samples { invoice_csv, sheet_for, table_of }
+import ./table_file
+
+with Fs, Disk, FileInfo, FileControl = FakeDisk.new()
 
 const down = "\x1b[B"
 const escape = "\x1b"
+const ctrl_x = "\x18"
 const shift_tab = "\x1b[Z"
 const page_down = "\x1b[6~"
 
@@ -19,7 +24,10 @@ fn Picker.new(saved: [(Text, Text)] = [], size: (Int, Int) = (80, 24)) -> Picker
 // Returns the words on the screen after these keys, with one space between each.
 fn Picker.press(edit self, keys: Str) -> Text {
   @session.send_keys(keys)
-  frame = @session.render((edit provider) => with ui.View = edit provider { show(edit @app) })
+  frame = @session.render((edit provider) => with ui.View = edit provider {
+    show(edit @app, "table.json")
+  })
+
   frame.text().words().list().join(" ")
 }
 
@@ -77,4 +85,45 @@ test "Escape clears the search, and so does moving to another name" {
   var picker = Picker.new()
   expect picker.press("o2").contains("Preview")
   expect not picker.press(each(escape, "\t")).contains("Preview")
+}
+
+test "Enter saves a mapping and shows it, and another Enter goes on to the next name" {
+  var picker = Picker.new([france])
+  screen = picker.press("uk mob\r")
+  expect screen.contains("Saved.") and screen.contains("2 of 3 mapped")
+  expect screen.contains("Mapped: United Kingdom Mobile")
+  expect screen.contains("447 2027-01-01 2027-02-01 0.012")
+  expect table_file.load("table.json") == table_of([france, uk])
+  expect picker.go("\r") == "UK Mob O2"
+}
+
+test "a refusal names both prefixes and the shared dates, and another match can be tried" {
+  var picker = Picker.new([uk, france])
+  expect picker.press("o2\r").contains(
+    "Refused. Prefixes 4478 and 447 overlap from 2027-01-15 until 2027-02-01 (not included)."
+      + ` 4478 is 0.025 under "UK Mob O2", but 447 is 0.012 under "UK Mob".`
+  )
+  expect picker.app.sheet.table == table_of([uk, france])
+  expect picker.press("{down}\r").contains("Saved. Every name is mapped.")
+}
+
+test "Enter maps nothing unless a group is chosen" {
+  var picker = Picker.new()
+  expect picker.press(each("\r\r\r\r", "zz\r")).contains("0 of 3 mapped")
+}
+
+test "Ctrl-X removes a mapping, which can settle a clash" {
+  var picker = Picker.new([uk, o2])
+  screen = picker.press(ctrl_x)
+  expect screen.contains(`The mapping to "United Kingdom Mobile" is removed.`)
+  expect screen.contains("1 of 3 mapped") and table_file.load("table.json") == table_of([o2])
+}
+
+test "a mapping that can't be saved isn't shown as made, and can be tried again" {
+  var picker = Picker.new()
+  Fs.free_bytes = 0
+  screen = picker.press("uk mob\r")
+  expect screen.contains("Couldn't save") and screen.contains("0 of 3 mapped")
+  Fs.free_bytes = 1_000_000
+  expect picker.press("\r").contains("1 of 3 mapped")
 }
