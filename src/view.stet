@@ -24,10 +24,7 @@ pub fn show(edit app: App, table_path: Path) {
     prefixes_panel(app)
   })
 
-  // This keeps its height when it's empty, so that the panels don't jump.
-  ui.column(height: :fixed(3), padding: (1, 0), () => {
-    if app.outcome is some(outcome) { outcome_message(app, outcome) } else { status_message(app) }
-  })
+  message_area(app)
 
   if ui.is_pressed(:tab, help: "next unmapped") { app.step_to_unmapped(:forward) }
   if ui.is_pressed(:tab, mods: :shift) { app.step_to_unmapped(:backward) }
@@ -132,6 +129,16 @@ fn prefix_row(digits: Str, start: Str, end: Str, rate: Str, style: Style) {
 fn page_prefixes(direction: Direction) {
   (first, end) = ui.visible_items("prefixes")
   ui.scroll_by("prefixes", (end - first) * direction.step)
+}
+
+fn message_area(app: App) {
+  ui.row(height: :fit, () => {
+    // This margin holds three rows open, so that only an unusually long message moves the panels.
+    ui.column(width: :fixed(1), height: :fixed(3), () => {})
+    ui.column(width: :fill, () => {
+      if app.outcome is some(outcome) { outcome_message(app, outcome) } else { status_message(app) }
+    })
+  })
 }
 
 fn outcome_message(app: App, outcome: Outcome) {

@@ -127,3 +127,10 @@ test "a mapping that can't be saved isn't shown as made, and can be tried again"
   Fs.free_bytes = 1_000_000
   expect picker.press("\r").contains("1 of 3 mapped")
 }
+
+test "a refusal is shown in full when the names are long" {
+  long = "Mobile ".repeat(12)
+  sheet = sheet_for("destination,rate\n{long}A,1\n{long}B,2\n", [("{long}A", uk.1)])
+  var picker = Picker { app: App.new(sheet), session: ui.Session.new((80, 24)) }
+  expect picker.press("o2\r").contains("but 447 is 1 under \"{long}A\".")
+}
