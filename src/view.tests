@@ -134,3 +134,41 @@ test "a refusal is shown in full when the names are long" {
   var picker = Picker { app: App.new(sheet), session: ui.Session.new((80, 24)) }
   expect picker.press("o2\r").contains("but 447 is 1 under \"{long}A\".")
 }
+
+table Step        | keys: Str {
+  map_to_mobile   | "uk mob\r"
+  map_to_o2       | "o2\r"
+  map_to_later_o2 | "feb\r"
+  map_to_france   | "france\r"
+  list_all        | " "
+  enter           | "\r"
+  backspace       | "\x7f"
+  clear           | "\x1b"
+  next            | "\t"
+  previous        | "\x1b[Z"
+  up              | "\x1b[A"
+  down            | "\x1b[B"
+  page_up         | "\x1b[5~"
+  page_down       | "\x1b[6~"
+  unmap           | "\x18"
+}
+
+type Steps = List<Step> where it.size <= 25
+
+test "whatever is typed on any screen, the file is up to date and has no clash" (
+  steps: Steps,
+  columns: u8,
+  rows: u8,
+) {
+  var picker = Picker.new(size: (columns, rows % 40))
+  for step in steps {
+    _ = picker.press(step.keys)
+    saved = table_file.load("table.json")
+    expect saved == picker.app.sheet.table
+
+    // The sample's names all have different rates, so no two may have groups that overlap.
+    groups = saved.mappings.values()
+    expect Set.of(groups).size == groups.size
+    expect not (groups.has(o2.1) and (groups.has(uk.1) or groups.has("{o2.1} from February")))
+  }
+}

@@ -1,44 +1,23 @@
-// Types into the built program, PROGRAM, on a terminal of its own, and checks what it draws.
-//
-// Keep this to starting, a key or two and quitting. Test whole screens with a ui.Session.
-import exec
+// Maps some of the sample invoice with the built program, and then starts it again.
 import io
-import net
-import settings
-import tasks
-import extra/tui
+import ./driver
 
-// Plays the program's output on `screen`, which is a terminal emulator, until that shows `text`.
-fn wait_for(terminal: net.Conn, edit screen: tui.Pane, text: Str) {
-  while not screen.frame(0).text().contains(text) {
-    output = tasks.limit_waits(10s, () => terminal.next()) catch _ { none }
-    _ = screen.push(output else panic("it didn't show {text}, but {screen.frame(0).text()}"))
-  }
-}
+const invoice: [u8] = embed "../sample/invoice.csv"
+const groups: [u8] = embed "../sample/groups.csv"
 
 fn main() {
-  program = settings.program("PROGRAM") else panic("PROGRAM isn't set")
-  options = exec.Start {
-    input: :terminal,
-    output: :terminal,
-    rows: 24,
-    columns: 80,
-    input_permit: exec.any_input(),
+  io.save("invoice.csv", invoice)
+  io.save("groups.csv", groups)
+  driver.play([
+    ("uk fix\r", "1 of 7 mapped"),
+    ("\ruk mob\r", "2 of 7 mapped"),
+    ("\ro2\r", "Refused. Prefixes 447802 and 447 overlap from 2027-01-15 until 2027-02-01"),
+    ("\x1b[B\r", "3 of 7 mapped"),
+  ])
+
+  if not io.read_text("table.json").contains(`"UK Mob O2": "United Kingdom O2 Feb on"`) {
+    panic("it wasn't saved")
   }
 
-  io.save("invoice.csv", "destination,rate\nUK Mobile,0.012\n")
-  io.save("groups.csv", "group,prefix,start,end\nBritain,447,2027-01-01,2027-02-01\n")
-  :started(child) =
-    exec.start("{program} invoice.csv groups.csv table.json", options) else panic("it didn't start")
-  terminal = Exec.stream(child, :input) else panic("it has no terminal")
-  var screen = tui.Pane.new(80, 24, 0)
-  wait_for(terminal, edit screen, "UK Mobile")
-  terminal.add("brit\r".bytes)
-  wait_for(terminal, edit screen, "Saved.")
-  terminal.add("\x11".bytes)
-
-  // Read to the end, since it can't end while the terminal's buffer is full.
-  while tasks.limit_waits(10s, () => terminal.next()) is not none {}
-  if not exec.wait_for_end(child) is :exited(0) { panic("it didn't end cleanly") }
-  if not io.read_text("table.json").contains(`"UK Mobile": "Britain"`) { panic("it wasn't saved") }
+  driver.play([("", "3 of 7 mapped"), ("", `to map "FR Fix"`)])
 }
