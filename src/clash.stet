@@ -15,9 +15,9 @@ pub spec fn Charge.prices(self, number: [u8], day: Date) -> Bool {
 
 pub fn conflict(a: Charge, b: Charge) -> Bool {
   // Two charges conflict exactly when they'd bill some call at two rates.
-  claim result == (a.line.rate != b.line.rate and any number: List<u8>, day: Date {
-    a.prices(number, day) and b.prices(number, day)
-  })
+  claim result
+    == (a.line.rate != b.line.rate
+      and any number: List<u8>, day: Date { a.prices(number, day) and b.prices(number, day) })
 
   a.line.rate != b.line.rate
     and prefix.overlap(a.entry.prefix, b.entry.prefix)
@@ -55,7 +55,9 @@ pub fn Clash.explanation(self) -> Text {
 type Index = Map<List<u8>, List<Size>>
 
 spec fn is_index_of(index: Index, charges: [Charge]) -> Bool {
-  (every _, positions in index { every at in positions { at < charges.size } })
+  (every _, positions in index {
+    every at in positions { at < charges.size }
+  })
     and every at in 0..charges.size {
       index.get(charges[at].entry.prefix.bytes) is some(positions) and positions.has(at)
     }
@@ -67,6 +69,7 @@ fn index_by_prefix(charges: [Charge]) -> Index {
   var index = Index()
   for at, charge in charges {
     invariant is_index_of(index, charges[..at])
+
     index.get_or_insert(charge.entry.prefix.bytes, []).push(at)
   }
 
@@ -74,7 +77,11 @@ fn index_by_prefix(charges: [Charge]) -> Index {
 }
 
 spec fn holds_all(found: [Size], index: Index, digits: [u8]) -> Bool {
-  if index.get(digits) is some(positions) { every at in positions { found.has(at) } } else { true }
+  if index.get(digits) is some(positions) {
+    every at in positions { found.has(at) }
+  } else {
+    true
+  }
 }
 
 // Returns the positions of the charges whose prefixes `digits` begins with.
@@ -84,6 +91,7 @@ fn leading_charges(index: Index, digits: [u8]) -> List<Size> {
   var found = List<Size>()
   for size in 0..digits.size + 1 {
     invariant every done in 0..size { holds_all(found, index, digits[..done]) }
+
     if index.get(digits[..size]) is some(positions) { found.extend(positions) }
   }
 
@@ -100,7 +108,11 @@ fn keep_first(edit clashes: Map<Text, Clash>, ours: Charge, theirs: Charge) {
 
 // If the two conflict, both of their names have a clash.
 spec fn is_noted(clashes: Map<Text, Clash>, a: Charge, b: Charge) -> Bool {
-  if conflict(a, b) { clashes.has(a.line.destination) and clashes.has(b.line.destination) } else { true }
+  if conflict(a, b) {
+    clashes.has(a.line.destination) and clashes.has(b.line.destination)
+  } else {
+    true
+  }
 }
 
 spec fn extends(longer: Charge, shorter: Charge) -> Bool {
@@ -114,7 +126,9 @@ spec fn extends(longer: Charge, shorter: Charge) -> Bool {
 pub fn find_all(charges: [Charge]) -> Map<Text, Clash> {
   // No clash is missed.
   claim every a in charges {
-    every b in charges { if conflict(a, b) { result.has(a.line.destination) } }
+    every b in charges {
+      if conflict(a, b) { result.has(a.line.destination) }
+    }
   }
 
   // No clash is made up.
@@ -124,11 +138,15 @@ pub fn find_all(charges: [Charge]) -> Map<Text, Clash> {
   var clashes = Map<Text, Clash>()
   for at, charge in charges {
     invariant every done in charges[..at] {
-      every other in charges { if extends(done, other) { is_noted(clashes, done, other) } }
+      every other in charges {
+        if extends(done, other) { is_noted(clashes, done, other) }
+      }
     }
 
     leading = leading_charges(index, charge.entry.prefix.bytes)
-    prove every i in 0..charges.size { if extends(charge, charges[i]) { leading.has(i) } } by {
+    prove every i in 0..charges.size {
+      if extends(charge, charges[i]) { leading.has(i) }
+    } by {
       prove if extends(charge, charges[i]) {
         charge.entry.prefix.bytes[..charges[i].entry.prefix.size] == charges[i].entry.prefix.bytes
       }
@@ -137,7 +155,10 @@ pub fn find_all(charges: [Charge]) -> Map<Text, Clash> {
     spec before = clashes
     for checked, position in leading {
       invariant every name, _ in before { clashes.has(name) }
-      invariant every i in leading[..checked] { i < charges.size and is_noted(clashes, charge, charges[i]) }
+      invariant every i in leading[..checked] {
+        i < charges.size and is_noted(clashes, charge, charges[i])
+      }
+
       other = charges[position]
       if conflict(charge, other) {
         keep_first(edit clashes, charge, other)

@@ -1,5 +1,5 @@
 // An invoice and its mappings. This module decides which mappings are refused.
-import ./clash { Charge, Clash }
+import ./clash { Charge, Clash, conflict }
 import ./groups { Groups }
 import ./invoice { Line }
 import ./mapping_table { Table }
@@ -7,11 +7,46 @@ import ./mapping_table { Table }
 // These stay the same while the program runs.
 pub data Inputs { lines: List<Line>, groups: Groups }
 
+// Whether mapping the charge's name to this group makes that charge.
+spec fn Inputs.offers(self, charge: Charge, group: Str) -> Bool {
+  @lines.has(charge.line) and @groups.get(group) is some(entries) and entries.has(charge.entry)
+}
+
+spec fn Inputs.charges(self, table: Table, charge: Charge) -> Bool {
+  table.mappings.get(charge.line.destination) is some(group) and @offers(charge, group)
+}
+
 // `clashes` is empty unless the table came with mappings that don't suit this invoice's rates.
 pub type Worksheet {
   pub readonly inputs: Frozen<Inputs>,
   pub readonly table: Table,
   clashes: Map<Text, Clash>,
+}
+  // The clashes are always up to date, with none missed and none made up.
+  claim every a: Charge, b: Charge {
+    if @inputs.charges(@table, a) and @inputs.charges(@table, b) and conflict(a, b) {
+      @clashes.has(a.line.destination)
+    }
+  }
+  claim every name, found in @clashes {
+    found.ours.line.destination == name
+      and @inputs.charges(@table, found.ours)
+      and @inputs.charges(@table, found.theirs)
+  }
+
+spec fn Worksheet.charges(self, charge: Charge) -> Bool { @inputs.charges(@table, charge) }
+
+// Whether the charge would be made, if `name` were mapped to `group`.
+spec fn Worksheet.would_charge(self, name: Str, group: Str, charge: Charge) -> Bool {
+  if charge.line.destination == name { @inputs.offers(charge, group) } else { @charges(charge) }
+}
+
+spec fn Worksheet.differs_only_in(self, before: Worksheet, name: Str) -> Bool {
+  identical(@inputs, before.inputs) and every other: Text {
+    if other != name {
+      @table.mappings.get(other) == before.table.mappings.get(other)
+    }
+  }
 }
 
 pub type Status =
@@ -22,22 +57,50 @@ pub type Status =
 
 // A name that isn't on this invoice has no rate, so its mapping makes no charges.
 fn list_charges(inputs: Inputs, table: Table) -> List<Charge> {
+  claim every charge: Charge { result.has(charge) == inputs.charges(table, charge) }
+
   var charges = List<Charge>()
-  for line in inputs.lines {
+  for at, line in inputs.lines {
+    invariant every charge: Charge {
+      charges.has(charge) == (inputs.charges(table, charge) and inputs.lines[..at].has(charge.line))
+    }
+
     group = table.mappings.get(line.destination) else continue
     entries = inputs.groups.get(group) else continue
-    for entry in entries { charges.push(Charge { line, entry }) }
+    spec before = charges
+    for done, entry in entries {
+      invariant every charge: Charge {
+        charges.has(charge)
+          == (before.has(charge) or (charge.line == line and entries[..done].has(charge.entry)))
+      }
+
+      charges.push(Charge { line, entry })
+    }
   }
 
   charges
 }
 
 pub fn Worksheet.new(inputs: Frozen<Inputs>, take table: Table) -> Worksheet {
+  claim identical(result.inputs, inputs) and identical(result.table, old table)
+
   clashes = clash.find_all(list_charges(inputs.value, table))
   Worksheet { inputs, table, clashes }
 }
 
 pub fn Worksheet.status(self, name: Str) -> Status {
+  // A name that's shown as mapped never shares a call with a different rate.
+  claim if result is :mapped(group) {
+    @table.mappings.get(name) == group and every a: Charge, b: Charge {
+      if a.line.destination == name and @charges(a) and @charges(b) { not conflict(a, b) }
+    }
+  }
+
+  // One that's shown as refused really does.
+  claim if result is :refused(_, found) {
+    found.ours.line.destination == name and @charges(found.ours) and @charges(found.theirs)
+  }
+
   group = @table.mappings.get(name) else return :unmapped
   if not @inputs.groups.has(group) { return :group_missing(group) }
   if @clashes.get(name) is some(found) { :refused(group, found) } else { :mapped(group) }
@@ -45,6 +108,33 @@ pub fn Worksheet.status(self, name: Str) -> Status {
 
 // Maps a name to a group, in place of any that it had, or fails with the clash that forbids it.
 pub fn Worksheet.map(edit self, name: Str, group: Str) {
+  // It's refused exactly when the name's rate would conflict with one on this invoice.
+  claim fails == any a: Charge, b: Charge {
+    a.line.destination == name
+      and (old self).would_charge(name, group, a)
+      and (old self).would_charge(name, group, b)
+      and conflict(a, b)
+  }
+
+  // A refusal names two such charges, and changes nothing.
+  claim if fails Clash(found) {
+    found.ours.line.destination == name
+      and @would_charge(name, group, found.ours)
+      and @would_charge(name, group, found.theirs)
+      and identical(self, old self)
+  }
+
+  claim if succeeds {
+    @table.mappings.get(name) == group and @differs_only_in(old self, name)
+  }
+
+  // It never gives a call a second rate.
+  claim every a: Charge, b: Charge {
+    if @charges(a) and @charges(b) and conflict(a, b) {
+      (old self).charges(a) and (old self).charges(b)
+    }
+  }
+
   var table = copy @table
   table.mappings[name] = group
   proposed = Worksheet.new(@inputs, table)
@@ -53,6 +143,8 @@ pub fn Worksheet.map(edit self, name: Str, group: Str) {
 }
 
 pub fn Worksheet.unmap(edit self, name: Str) {
+  claim not @table.mappings.has(name) and @differs_only_in(old self, name)
+
   var table = copy @table
   table.mappings.retain((mapped, _) => mapped != name)
   self = Worksheet.new(@inputs, table)
