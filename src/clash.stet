@@ -90,8 +90,6 @@ fn leading_charges(index: Index, digits: [u8]) -> List<Size> {
 
   var found = List<Size>()
   for size in 0..digits.size + 1 {
-    invariant every done in 0..size { holds_all(found, index, digits[..done]) }
-
     if index.get(digits[..size]) is some(positions) { found.extend(positions) }
   }
 

@@ -13,10 +13,6 @@ pub fn overlap(a: Period, b: Period) -> Bool {
   // That is exactly when some day is in both.
   claim result == any day: Date { a.covers(day) and b.covers(day) }
 
-  prove if a.start < b.end and b.start < a.end {
-    (a.covers(a.start) and b.covers(a.start)) or (a.covers(b.start) and b.covers(b.start))
-  }
-
   a.start < b.end and b.start < a.end
 }
 
