@@ -20,3 +20,23 @@
 5. Mapping one name never changes another's mapping, and a refusal changes none.
 6. A saved table, read back, equals the one written.
 7. A mapping that's shown as accepted is saved, and neither a crash nor a second run loses it.
+
+## Other rules
+- Destination and group names match exactly, apart from spaces at their ends. "UK Mob" and "UK MOB"
+  are mapped separately. Only the search ignores case and accents.
+- Rates are compared by value, so 0.01 is 0.010. One with over ten decimal places is a mistake in
+  the file, and is never rounded. Zero and negative rates are allowed.
+- Invoice rows that repeat a name and a rate are shown once. An invoice with no rows is a mistake.
+- A prefix is digits. A leading + is dropped, and leading zeros count, so 0044 doesn't overlap 44.
+- A period that doesn't end after its start is a mistake in the file.
+- A mistake in any file stops the program before the screen opens, with exit code 1. A table that
+  can't be read is never written over. Quitting exits with 0, and Ctrl-C with 130.
+- The table has no rates. A name that isn't on this invoice keeps its mapping, and clashes with
+  nothing.
+- A saved mapping whose group is gone is shown as missing, counts as unmapped and stays in the table.
+- A saved mapping that's shown as refused still counts when another name's mapping is checked.
+- Several names may share a group if they share a rate. Mapping a name again replaces its group.
+- If a name has several clashes, the refusal gives one.
+- A run sees another run's mappings when it next tries a change, and checks the change against them.
+  If both map one name, the later mapping stays. A change waits up to five seconds for its turn.
+- If a save fails, the screen says so and shows the mapping as it was.
