@@ -36,6 +36,17 @@ pub type Worksheet {
 
 spec fn Worksheet.charges(self, charge: Charge) -> Bool { @inputs.charges(@table, charge) }
 
+spec fn Worksheet.has_known_group(self, name: Str, group: Str) -> Bool {
+  @table.mappings.get(name) == group and @inputs.groups.has(group)
+}
+
+// Whether a call that's billed under this name would also cost another rate.
+spec fn Worksheet.has_conflict(self, name: Str) -> Bool {
+  any a: Charge, b: Charge {
+    a.line.destination == name and @charges(a) and @charges(b) and conflict(a, b)
+  }
+}
+
 // Whether the charge would be made, if `name` were mapped to `group`.
 spec fn Worksheet.would_charge(self, name: Str, group: Str, charge: Charge) -> Bool {
   if charge.line.destination == name { @inputs.offers(charge, group) } else { @charges(charge) }
@@ -89,14 +100,15 @@ pub fn Worksheet.new(inputs: Frozen<Inputs>, take table: Table) -> Worksheet {
 }
 
 pub fn Worksheet.status(self, name: Str) -> Status {
-  // A name that's shown as mapped never shares a call with a different rate.
-  claim if result is :mapped(group) {
-    @table.mappings.get(name) == group and every a: Charge, b: Charge {
-      if a.line.destination == name and @charges(a) and @charges(b) { not conflict(a, b) }
-    }
+  // No two of these conditions can hold at once, so each status is given exactly when its own does.
+  claim match result {
+    :unmapped => not @table.mappings.has(name)
+    :group_missing(group) => @table.mappings.get(name) == group and not @inputs.groups.has(group)
+    :mapped(group) => @has_known_group(name, group) and not @has_conflict(name)
+    :refused(group, _) => @has_known_group(name, group) and @has_conflict(name)
   }
 
-  // One that's shown as refused really does.
+  // The clash that's given for a refused name is one of its own.
   claim if result is :refused(_, found) {
     found.ours.line.destination == name and @charges(found.ours) and @charges(found.theirs)
   }

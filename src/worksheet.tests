@@ -40,7 +40,8 @@ test "a name that isn't on this invoice keeps its mapping, and clashes with noth
 
 test "saved mappings that now clash are both refused, until either is changed" {
   var sheet = sheet_for(invoice_csv, [("UK Mob", mobile), ("UK Mob O2", o2)])
-  expect sheet.status("UK Mob") is :refused(_, _) and sheet.status("UK Mob O2") is :refused(_, _)
+  expect sheet.status("UK Mob") is :refused(group, _) and group == mobile
+  expect sheet.status("UK Mob O2") is :refused(group, _) and group == o2
 
   // They don't hold up the rest of the invoice.
   sheet.map("FR Fix", "France Fixed")
