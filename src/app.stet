@@ -5,7 +5,7 @@ import ./clash { Clash }
 import ./invoice { Line }
 import ./search { Search }
 import ./table_file
-import ./worksheet { Worksheet }
+import ./worksheet { Change, Worksheet }
 
 // How the last change ended.
 pub type Outcome = saved | removed(group: Text) | refused(Clash) | not_saved(reason: Text)
@@ -68,27 +68,18 @@ pub fn App.step_to_unmapped(edit self, direction: Direction) {
 // refusal the search stays too, so that another match can be tried.
 pub fn App.accept(edit self, table_path: Path) {
   group: Text = @search.choice() else return
-  @save_change(table_path, :saved, (edit sheet, name) => sheet.map(name, group))
+  @save_change(table_path, :saved, Change { name: @line().destination, group })
 }
 
 pub fn App.unmap(edit self, table_path: Path) {
   group = @sheet.table.mappings.get(@line().destination) else return
-  @save_change(table_path, :removed(group), (edit sheet, name) => sheet.unmap(name))
+  @save_change(table_path, :removed(group), Change { name: @line().destination, group: none })
 }
 
-fn App.save_change(
-  edit self,
-  table_path: Path,
-  take success: Outcome,
-  change: fn(edit Worksheet, Str) fails Clash,
-) {
+fn App.save_change(edit self, table_path: Path, take success: Outcome, change: Change) {
   var sheet = copy @sheet.value
   @outcome = {
-    table_file.change(
-      table_path,
-      edit sheet,
-      (edit draft) => change(edit draft, @line().destination),
-    )
+    table_file.change(table_path, edit sheet, change)
     @search.set_typed("")
     success
   } catch e {

@@ -9,9 +9,25 @@ Table is Json { is_saved = true }
 
 pub fn Table.new() -> Table { Table { mappings: Map() } }
 
-pub fn encode(table: Table) -> Text { json.pretty(json.encode(table)) + "\n" }
+// Whether a file with these bytes holds this table.
+pub spec fn is_saved_as(table: Table, saved: [u8]) -> Bool {
+  is_utf8(json.unmarked(saved)) and json.means_as_saved(json.unmarked(saved), table)
+}
 
-pub fn decode(saved: [u8]) -> Table { json.decode_saved<Table>(saved) }
+pub fn encode(table: Table) -> Text {
+  claim is_saved_as(table, result.bytes)
+
+  json.pretty(json.encode(table)) + "\n"
+}
+
+pub fn decode(saved: [u8]) -> Table {
+  claim if succeeds { is_saved_as(result, saved) }
+  claim every table: Table {
+    if is_saved_as(table, saved) { succeeds and result == table }
+  }
+
+  json.decode_saved<Table>(saved)
+}
 
 // A saved table, read back, equals the one written.
 pub fn reads_back(table: Table) -> Bool {

@@ -1,7 +1,8 @@
 // Keeps the mapping table in a file, which other runs may be changing too.
 import io
-import ./mapping_table { Table }
-import ./worksheet { Worksheet }
+import ./clash { Clash }
+import ./mapping_table { Table, is_saved_as }
+import ./worksheet { Change, Worksheet }
 
 // The screen is frozen while a change waits for another run's to finish.
 const longest_wait = 5s
@@ -12,20 +13,69 @@ pub fn load(path: Path) -> Table {
   mapping_table.decode(saved)
 }
 
+// Whether the sheet has the file's mappings. If the file has disappeared, it keeps its own.
+spec fn is_caught_up(sheet: Worksheet, before: Worksheet, saved: [u8]?) -> Bool {
+  identical(sheet.inputs, before.inputs)
+    and if saved is some(contents) {
+      any table: Table { is_saved_as(table, contents) and table == sheet.table }
+    } else {
+      identical(sheet, before)
+    }
+}
+
+fn catch_up(edit sheet: Worksheet, saved: [u8]?) {
+  claim if succeeds { is_caught_up(sheet, old sheet, saved) } else { identical(sheet, old sheet) }
+  claim succeeds
+    == (saved is not some(contents) or any table: Table { is_saved_as(table, contents) })
+
+  contents = saved else return
+  latest = mapping_table.decode(contents)
+  if latest != sheet.table { sheet = Worksheet.new(sheet.inputs, latest) }
+}
+
 // Makes a change and saves it. The sheet gets the change only once that has succeeded.
 //
 // The sheet first catches up with the file, so that another run's mappings are kept, and count when
-// the change is checked. If the file has disappeared, the sheet's own table is saved in its place.
-pub fn change<E>(path: Path, edit sheet: Worksheet, make_change: fn(edit Worksheet) fails E) {
+// the change is checked.
+pub fn change(path: Path, edit sheet: Worksheet, wanted: Change) {
+  claim never uses files except [io.update]
+  claim before io.update(target, _, _, _) { target == path and not io.update called }
+  claim io.update called and succeeds == (io.update returned _)
+  claim identical(sheet.inputs, (old sheet).inputs)
+
+  // The sheet ends with the table that was written, which is the file's with just this change.
+  claim if succeeds {
+    (last catch_up(latest, _) returned _ and sheet.is_result_of(latest, wanted))
+      and (last mapping_table.encode(written) returned _ and identical(written, sheet.table))
+  }
+
+  // A change that fails isn't in the sheet, which has at most caught up with the file.
+  claim if fails {
+    identical(sheet, old sheet) or any catch_up(latest, _) returned _ { identical(sheet, latest) }
+  }
+
+  // A refusal goes by the file's mappings, and not by those that this run last saw.
+  claim if fails Clash(_) {
+    last catch_up(latest, _) returned _ and latest.refuses(wanted)
+  }
+
   var changed = copy sheet
   io.update(path, wait: longest_wait, saved => {
-    if saved is some(contents) {
-      latest = mapping_table.decode(contents)
-      if latest != sheet.table { sheet = Worksheet.new(sheet.inputs, latest) }
+    // `saved` is what the file holds, and the result is what takes its place.
+    claim if succeeds {
+      is_caught_up(sheet, old sheet, saved)
+        and changed.is_result_of(sheet, wanted)
+        and is_saved_as(changed.table, result)
     }
 
+    // Nothing stops a change here but a file that isn't a table, or a real clash.
+    claim if fails {
+      catch_up failed _ or (fails Clash(_) and sheet.refuses(wanted))
+    }
+
+    catch_up(edit sheet, saved)
     changed = copy sheet
-    make_change(edit changed)
+    changed.apply(wanted)
     mapping_table.encode(changed.table).into_bytes()
   })
 

@@ -1,7 +1,6 @@
 import json
 import system { FakeDisk }
 import tasks
-import ./clash { Clash }
 import ./samples { invoice_csv, sheet_for, table_of }
 
 with Fs, Disk, FileInfo, FileControl = FakeDisk.new()
@@ -11,7 +10,7 @@ const o2: (Text, Text) = ("UK Mob O2", "United Kingdom O2")
 const france: (Text, Text) = ("FR Fix", "France Fixed")
 
 fn save(edit sheet: Worksheet, mapping: (Text, Text)) {
-  change("table.json", edit sheet, (edit draft) => draft.map(mapping.0, mapping.1))
+  change("table.json", edit sheet, Change { name: mapping.0, group: mapping.1 })
 }
 
 test "the table starts empty, and each change is saved" {
@@ -26,6 +25,14 @@ test "a mapping is checked against those that another run has saved" {
   save(edit first, uk)
   expect save(edit second, o2) fails Clash { .. }
   expect load("table.json") == table_of([uk]) and second.table == table_of([uk])
+}
+
+test "removing a mapping keeps those that another run has saved" {
+  var first = sheet_for(invoice_csv), second = sheet_for(invoice_csv)
+  save(edit first, uk)
+  save(edit second, france)
+  change("table.json", edit first, Change { name: uk.0, group: none })
+  expect load("table.json") == table_of([france]) and first.table == table_of([france])
 }
 
 test "a change that can't be saved isn't made" {

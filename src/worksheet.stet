@@ -52,6 +52,16 @@ spec fn Worksheet.would_charge(self, name: Str, group: Str, charge: Charge) -> B
   if charge.line.destination == name { @inputs.offers(charge, group) } else { @charges(charge) }
 }
 
+// Whether mapping `name` to `group` would give one of the name's calls a second rate.
+spec fn Worksheet.would_conflict(self, name: Str, group: Str) -> Bool {
+  any a: Charge, b: Charge {
+    a.line.destination == name
+      and @would_charge(name, group, a)
+      and @would_charge(name, group, b)
+      and conflict(a, b)
+  }
+}
+
 spec fn Worksheet.differs_only_in(self, before: Worksheet, name: Str) -> Bool {
   identical(@inputs, before.inputs) and every other: Text {
     if other != name {
@@ -121,12 +131,7 @@ pub fn Worksheet.status(self, name: Str) -> Status {
 // Maps a name to a group, in place of any that it had, or fails with the clash that forbids it.
 pub fn Worksheet.map(edit self, name: Str, group: Str) {
   // It's refused exactly when the name's rate would conflict with one on this invoice.
-  claim fails == any a: Charge, b: Charge {
-    a.line.destination == name
-      and (old self).would_charge(name, group, a)
-      and (old self).would_charge(name, group, b)
-      and conflict(a, b)
-  }
+  claim fails == (old self).would_conflict(name, group)
 
   // A refusal names two such charges, and changes nothing.
   claim if fails Clash(found) {
@@ -160,4 +165,25 @@ pub fn Worksheet.unmap(edit self, name: Str) {
   var table = copy @table
   table.mappings.retain((mapped, _) => mapped != name)
   self = Worksheet.new(@inputs, table)
+}
+
+// Maps a name to a group, or with no group, unmaps it. It's data and not a closure, so that the
+// claims on saving can say what it does.
+pub data Change { name: Text, group: Text? }
+
+pub spec fn Worksheet.refuses(self, change: Change) -> Bool {
+  change.group is some(group) and @would_conflict(change.name, group)
+}
+
+// Whether this is `before` with that change made, and no other.
+pub spec fn Worksheet.is_result_of(self, before: Worksheet, change: Change) -> Bool {
+  not before.refuses(change)
+    and @table.mappings.get(change.name) == change.group
+    and @differs_only_in(before, change.name)
+}
+
+pub fn Worksheet.apply(edit self, change: Change) {
+  claim if succeeds { @is_result_of(old self, change) } else { (old self).refuses(change) }
+
+  if change.group is some(group) { @map(change.name, group) } else { @unmap(change.name) }
 }
