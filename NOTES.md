@@ -38,5 +38,6 @@
 - Several names may share a group if they share a rate. Mapping a name again replaces its group.
 - If a name has several clashes, the refusal gives one.
 - A run sees another run's mappings when it next tries a change, and checks the change against them.
-  If both map one name, the later mapping stays. A change waits up to five seconds for its turn.
+  If both change one name, the later change stays, and Ctrl-X names the group that it really
+  removed. A change waits up to five seconds for its turn.
 - If a save fails, the screen says so and shows the mapping as it was.

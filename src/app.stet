@@ -8,7 +8,12 @@ import ./table_file
 import ./worksheet { Change, Worksheet }
 
 // How the last change ended.
-pub type Outcome = saved | removed(group: Text) | refused(Clash) | not_saved(reason: Text)
+pub type Outcome =
+  | saved
+  | removed(group: Text)  // as the file had it, since another run may have changed it
+  | already_removed       // by another run
+  | refused(Clash)
+  | not_saved(reason: Text)
 
 // This is copied for every key, so its large parts are Frozen.
 pub type App {
@@ -67,21 +72,25 @@ pub fn App.step_to_unmapped(edit self, direction: Direction) {
 // Maps the selected name to the chosen group. The name stays selected, to show the result. After a
 // refusal the search stays too, so that another match can be tried.
 pub fn App.accept(edit self, table_path: Path) {
-  group: Text = @search.choice() else return
-  @save_change(table_path, :saved, Change { name: @line().destination, group })
+  group = @search.choice() else return
+  @save_change(table_path, Change { name: @line().destination, group })
 }
 
 pub fn App.unmap(edit self, table_path: Path) {
-  group = @sheet.table.mappings.get(@line().destination) else return
-  @save_change(table_path, :removed(group), Change { name: @line().destination, group: none })
+  name = @line().destination
+  if @sheet.table.mappings.has(name) { @save_change(table_path, Change { name, group: none }) }
 }
 
-fn App.save_change(edit self, table_path: Path, take success: Outcome, change: Change) {
+fn App.save_change(edit self, table_path: Path, change: Change) {
   var sheet = copy @sheet.value
   @outcome = {
-    table_file.change(table_path, edit sheet, change)
+    earlier_group = table_file.change(table_path, edit sheet, change)
     @search.set_typed("")
-    success
+    match (change.group, earlier_group) {
+      (some(_), _) => :saved
+      (none, some(group)) => :removed(group)
+      (none, none) => :already_removed
+    }
   } catch e {
     match e {
       Clash(found) => :refused(found)

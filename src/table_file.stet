@@ -33,11 +33,12 @@ fn catch_up(edit sheet: Worksheet, saved: [u8]?) {
   if latest != sheet.table { sheet = Worksheet.new(sheet.inputs, latest) }
 }
 
-// Makes a change and saves it. The sheet gets the change only once that has succeeded.
+// Makes a change and saves it, and returns the group that the name had until then. The sheet gets
+// the change only once it's saved.
 //
 // The sheet first catches up with the file, so that another run's mappings are kept, and count when
 // the change is checked.
-pub fn change(path: Path, edit sheet: Worksheet, wanted: Change) {
+pub fn change(path: Path, edit sheet: Worksheet, wanted: Change) -> Text? {
   claim never uses files except [io.update]
   claim before io.update(target, _, _, _) { target == path and not io.update called }
   claim io.update called and succeeds == (io.update returned _)
@@ -47,6 +48,10 @@ pub fn change(path: Path, edit sheet: Worksheet, wanted: Change) {
   claim if succeeds {
     (last catch_up(latest, _) returned _ and sheet.is_result_of(latest, wanted))
       and (last mapping_table.encode(written) returned _ and identical(written, sheet.table))
+  }
+
+  claim if succeeds {
+    last catch_up(latest, _) returned _ and result == latest.table.mappings.get(wanted.name)
   }
 
   // A change that fails isn't in the sheet, which has at most caught up with the file.
@@ -79,5 +84,5 @@ pub fn change(path: Path, edit sheet: Worksheet, wanted: Change) {
     mapping_table.encode(changed.table).into_bytes()
   })
 
-  sheet = changed
+  replace(edit sheet, changed).table.mappings.get(wanted.name)
 }

@@ -5,6 +5,7 @@ import ./table_file
 
 with Fs, Disk, FileInfo, FileControl = FakeDisk.new()
 
+const up = "\x1b[A"
 const down = "\x1b[B"
 const escape = "\x1b"
 const ctrl_x = "\x18"
@@ -117,6 +118,17 @@ test "Ctrl-X removes a mapping, which can settle a clash" {
   screen = picker.press(ctrl_x)
   expect screen.contains(`The mapping to "United Kingdom Mobile" is removed.`)
   expect screen.contains("1 of 3 mapped") and table_file.load("table.json") == table_of([o2])
+}
+
+test "Ctrl-X names the group that it removed, even if another run has changed that" {
+  var picker = Picker.new([uk]), other = Picker.new([uk])
+  (keys, message) = each(
+    ("france\r", `The mapping to "France Fixed" is removed.`),
+    (ctrl_x, "Another run has already removed that mapping."),
+  )
+  _ = other.press(up + keys)
+  expect picker.press(up + ctrl_x).contains(message)
+  expect table_file.load("table.json") == table_of([])
 }
 
 test "a mapping that can't be saved isn't shown as made, and can be tried again" {
