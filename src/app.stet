@@ -22,6 +22,11 @@ pub type App {
   pub readonly search: Search,
   pub readonly outcome: Outcome? = none,  // shown until the analyst types or moves
 }
+  // The search offers only groups that exist.
+  claim every name in @search.names { @sheet.inputs.groups.has(name) }
+
+  // No method changes the sheet without going to the file.
+  claim every method { identical(@sheet, old @sheet) or table_file.change called }
 
 pub table Direction | step: Int {
   forward           | 1
@@ -72,16 +77,67 @@ pub fn App.step_to_unmapped(edit self, direction: Direction) {
 // Maps the selected name to the chosen group. The name stays selected, to show the result. After a
 // refusal the search stays too, so that another match can be tried.
 pub fn App.accept(edit self, table_path: Path) {
+  claim before App.save_change(_, path, change) {
+    path == table_path
+      and change.name == (old self).line().destination
+      and change.group == (old self).search.choice()
+  }
+
+  claim if (old self).search.choice() is not none {
+    App.save_change.calls.size == 1 and (@outcome == :saved) == (table_file.change returned _)
+  } else {
+    identical(self, old self) and App.save_change never called
+  }
+
+  // Once it's saved, the selected name is shown as mapped to that group.
+  claim if (old self).search.choice() is some(group) and @outcome == :saved {
+    @sheet.status(@line().destination) == :mapped(group)
+  }
+
   group = @search.choice() else return
   @save_change(table_path, Change { name: @line().destination, group })
 }
 
 pub fn App.unmap(edit self, table_path: Path) {
+  claim before App.save_change(_, path, change) {
+    path == table_path and change.name == (old self).line().destination and change.group is none
+  }
+
+  claim (App.save_change called) == (old @sheet).table.mappings.has((old self).line().destination)
+
   name = @line().destination
   if @sheet.table.mappings.has(name) { @save_change(table_path, Change { name, group: none }) }
 }
 
 fn App.save_change(edit self, table_path: Path, change: Change) {
+  claim @selected_line == old @selected_line and identical(@sheet.inputs, (old @sheet).inputs)
+  claim table_file.change.calls.size == 1
+  claim before table_file.change(path, sheet, wanted) {
+    path == table_path and identical(sheet, (old @sheet).value) and wanted == change
+  }
+
+  // A change is shown as made exactly when it was saved, and the picker then has the saved table.
+  claim (@outcome is some(:saved | :removed(_) | :already_removed))
+    == (table_file.change returned _)
+  claim every table_file.change(_, saved, _) returned earlier_group {
+    identical(@sheet.value, saved) and match @outcome {
+      some(:saved) => change.group is not none
+      some(:removed(group)) => change.group is none and earlier_group == group
+      else => change.group is none and earlier_group is none
+    }
+  }
+
+  claim if @outcome == :saved and change.group is some(group) and @sheet.inputs.groups.has(group) {
+    @sheet.status(change.name) == :mapped(group)
+  }
+
+  // It's shown as refused exactly when it was, with the clash that was found.
+  claim (@outcome is some(:refused(_))) == (table_file.change failed Clash(_))
+  claim every table_file.change(_, left, _) failed problem {
+    identical(@sheet.value, left)
+      and if problem is Clash(found) { @outcome == :refused(found) } else { true }
+  }
+
   var sheet = copy @sheet.value
   @outcome = {
     earlier_group = table_file.change(table_path, edit sheet, change)

@@ -19,6 +19,9 @@ import ./table_file
 import ./view
 import ./worksheet { Inputs, Worksheet }
 
+// Every write takes its turn, and catches up with the file first.
+claim never uses files except [files.read, table_file.change]
+
 // Maps the destination names on a partner's invoice to your groups of dialing prefixes.
 data Options {
   invoice: cli.File,  // a CSV file with the columns destination and rate

@@ -3,7 +3,7 @@ import unicode
 import extra/fuzzy
 
 pub type Search {
-  names: Frozen<List<Text>>,
+  pub readonly names: Frozen<List<Text>>,
   pub readonly typed: Text = "",
   matches: Frozen<List<Size>> = Frozen.of([]),  // positions in `names`, with the best first
   pub readonly selected: Size = 0,

@@ -9,6 +9,12 @@ const longest_wait = 5s
 
 // The file needn't exist before the first mapping is saved.
 pub fn load(path: Path) -> Table {
+  // A file that can't be read is never taken for an empty table.
+  claim if succeeds {
+    (any io.read(from, _) returned saved { from == path and is_saved_as(result, saved) })
+      or (result.mappings.is_empty() and io.read(path) failed io.Error { reason: :missing, .. })
+  }
+
   saved = io.read(path) catch io.Error { reason: :missing, .. } { return Table.new() }
   mapping_table.decode(saved)
 }

@@ -180,6 +180,7 @@ pub spec fn Worksheet.is_result_of(self, before: Worksheet, change: Change) -> B
   not before.refuses(change)
     and @table.mappings.get(change.name) == change.group
     and @differs_only_in(before, change.name)
+    and not @has_conflict(change.name)
 }
 
 pub fn Worksheet.apply(edit self, change: Change) {
