@@ -32,10 +32,15 @@ pub spec fn Clash.is_for(self, name: Str, charges: [Charge]) -> Bool {
   @ours.line.destination == name and charges.has(@ours) and charges.has(@theirs)
 }
 
-pub fn Clash.shared_dates(self) -> Period {
-  claim every day: Date {
-    result.covers(day) == (@ours.entry.period.covers(day) and @theirs.entry.period.covers(day))
+// Whether the period has every day that the two charges share, and no other.
+spec fn Clash.shares_exactly(self, dates: Period) -> Bool {
+  every day: Date {
+    dates.covers(day) == (@ours.entry.period.covers(day) and @theirs.entry.period.covers(day))
   }
+}
+
+pub fn Clash.shared_dates(self) -> Period {
+  claim @shares_exactly(result)
 
   period.shared(@ours.entry.period, @theirs.entry.period)
 }
@@ -46,6 +51,17 @@ fn describe(charge: Charge) -> Text {
 
 // The prefixes and dates come first, so that long names can't push them off the screen.
 pub fn Clash.explanation(self) -> Text {
+  // The dates are just the shared ones, and each prefix is given with its own rate and name.
+  claim every dates: Period {
+    (ours, theirs) = (@ours.entry.prefix, @theirs.entry.prefix)
+    if @shares_exactly(dates) {
+      result
+        == "Prefixes {ours} and {theirs} overlap from {dates.start} until {dates.end} (not included)."
+          + " {ours} is {rate_text(@ours.line.rate)} under \"{@ours.line.destination}\","
+          + " but {theirs} is {rate_text(@theirs.line.rate)} under \"{@theirs.line.destination}\"."
+    }
+  }
+
   dates = @shared_dates()
   "Prefixes {@ours.entry.prefix} and {@theirs.entry.prefix} overlap from {dates.start} until"
     + " {dates.end} (not included). {describe(@ours)}, but {describe(@theirs)}."

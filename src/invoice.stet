@@ -11,7 +11,20 @@ pub data Line { destination: Name, rate: Rate }
 
 Line is csv.Csv
 
-pub fn rate_text(rate: Rate) -> Text { rate.text().without_trailing_zeros() }
+// Whether `short` is `full` less some zeros that follow its point, and maybe the point too.
+spec fn drops_only_zeros(short: [u8], full: [u8]) -> Bool {
+  point = full.find_or_end('.')
+  full.starts_with(short)
+    and short.size >= point
+    and every at in short.size..full.size { full[at] == '0' or at == point }
+}
+
+pub fn rate_text(rate: Rate) -> Text {
+  // A rate is shown exactly, so two that differ never look the same.
+  claim drops_only_zeros(result.bytes, rate.text().bytes)
+
+  rate.text().without_trailing_zeros()
+}
 
 // Returns the lines in order. Rows that repeat a name and a rate count as one line.
 pub fn parse(text: Str) -> List<Line> {

@@ -32,3 +32,7 @@ test "a rate is never rounded" {
 }
 
 expect rate_text(0.0120) == "0.012" and rate_text(10) == "10" and rate_text(0) == "0"
+
+test "a rate's text reads back as that rate" (rate: Rate) {
+  expect parse("destination,rate\nUK,{rate_text(rate)}\n")[0].rate == rate
+}
