@@ -25,7 +25,8 @@ may have other columns too.
 | TABLE | The mappings, as JSON. It's created if it's missing, and saved after each change. Keep one for each partner |
 
 ## Keys
-The screen needs 80 columns to show everything.
+The screen is laid out for 80 columns by 24 rows, or more. A name, a prefix or a rate that doesn't
+fit on its row wraps onto the next. A name of over 100 characters may need a larger screen.
 
 | Key | What it does |
 |-|-|

@@ -22,7 +22,11 @@ pub const groups_csv = """
 
 pub fn table_of(mappings: [(Text, Text)]) -> Table { Table { mappings: Map.of_pairs(mappings) } }
 
-pub fn sheet_for(invoice_text: Str, mappings: [(Text, Text)] = []) -> Worksheet {
-  inputs = Inputs { lines: invoice.parse(invoice_text), groups: groups.parse(groups_csv) }
+pub fn sheet_for(
+  invoice_text: Str,
+  mappings: [(Text, Text)] = [],
+  groups_text: Str = groups_csv,
+) -> Worksheet {
+  inputs = Inputs { lines: invoice.parse(invoice_text), groups: groups.parse(groups_text) }
   Worksheet.new(Frozen.of(inputs), table_of(mappings))
 }

@@ -1,7 +1,11 @@
 // What the screen shows, and what each key does.
+//
+// Names, prefixes and rates often differ only at their ends. So they're drawn by `ui.text`, which
+// wraps, and not by `ui.label`, which cuts off what doesn't fit.
 import extra/term_ui as ui
 import extra/tui { Style }
 import ./app { App, Direction, Outcome }
+import ./groups { Entry }
 import ./invoice { Rate, rate_text }
 import ./worksheet { Status }
 
@@ -9,6 +13,11 @@ const plain = Style {}
 const muted = Style { dim: true }
 const good = Style { color: :green }
 const bad = Style { color: :red, bold: true }
+
+// The columns that a panel's corners, and the spaces around its title, take up.
+const title_margins = 4
+
+const max_phone_digits = 15  // by E.164
 
 const invoice_columns = [
   ui.TableColumn { title: "Destination" },
@@ -44,8 +53,8 @@ fn invoice_panel(edit app: App) {
       (row, column) => {
         line = app.lines()[row]
         match column {
-          0 => ui.label(line.destination)
-          1 => ui.label(rate_text(line.rate))
+          0 => ui.text(line.destination)
+          1 => ui.text(rate_text(line.rate))
           else => status_cell(app.sheet.status(line.destination))
         }
       },
@@ -57,9 +66,9 @@ fn invoice_panel(edit app: App) {
 fn status_cell(status: Status) {
   match status {
     :unmapped => ui.label("(unmapped)", style: muted)
-    :mapped(group) => ui.label(group, style: good)
-    :refused(group, _) => ui.label("(refused) {group}", style: bad)
-    :group_missing(group) => ui.label("(missing) {group}", style: bad)
+    :mapped(group) => ui.text(group, style: good)
+    :refused(group, _) => ui.text("(refused) {group}", style: bad)
+    :group_missing(group) => ui.text("(missing) {group}", style: bad)
   }
 }
 
@@ -89,7 +98,10 @@ fn match_list(edit app: App) {
     app.search.match_count(),
     app.search.selected,
     takes_focus: false,
-    row => ui.label(app.search.match_at(row)),
+    row => ui.row(gap: 1, () => {
+      ui.label("•", width: :fixed(1))  // shows where each name begins, since they may wrap
+      ui.text(app.search.match_at(row), width: :fill)
+    }),
   )
   if selected != app.search.selected { app.select_match(selected) }
   if ui.is_pressed(:escape, help: "clear") { app.set_typed("") }
@@ -111,19 +123,39 @@ fn prefixes_panel(app: App) {
 // The partner's rate, beside each of a group's prefixes and its period.
 fn prefix_table(app: App, heading: Str, group: Str, rate: Rate) {
   entries = app.sheet.inputs.groups.get(group) else panic("the group was found by its name")
-  ui.panel("{heading}: {group}", width: :fill, height: :fill, () => {
-    prefix_row("Prefix", "Start", "End (excl.)", "Rate", Style { bold: true })
+  width = prefix_column_width(entries)
+  titled_panel(heading, group, () => {
+    prefix_row("Prefix", width, "Start", "End (excl.)", "Rate", Style { bold: true })
     ui.scroll_list("prefixes", entries.size, takes_focus: false, row => {
-      entry = entries[row]
-      prefix_row(entry.prefix, "{entry.period.start}", "{entry.period.end}", rate_text(rate), plain)
+      Entry { prefix, period } = entries[row]
+      prefix_row(prefix, width, "{period.start}", "{period.end}", rate_text(rate), plain)
     })
 
     if ui.has_changed("group", group) { ui.scroll_to("prefixes", 0) }
   })
 }
 
-fn prefix_row(digits: Str, start: Str, end: Str, rate: Str, style: Style) {
-  ui.label("{digits.pad_end(11)} {start.pad_end(10)}  {end.pad_end(11)} {rate}", style: style)
+// A title can't wrap, so a name that's too long for it goes inside the panel.
+fn titled_panel(heading: Str, name: Str, children: fn()) {
+  ui.with_size((columns, _) => {
+    title = "{heading}: {name}"
+    fits = tui.display_width(title) + title_margins <= columns
+    ui.panel(if fits { title } else { heading }, width: :fill, height: :fill, () => {
+      if not fits { ui.text(name) }
+      children()
+    })
+  })
+}
+
+// A prefix that's longer than any phone number only pushes its own row along.
+fn prefix_column_width(entries: [Entry]) -> Size {
+  var width = "Prefix".size
+  for entry in entries { width = max(width, entry.prefix.size) }
+  min(width, max_phone_digits)
+}
+
+fn prefix_row(digits: Str, width: Size, start: Str, end: Str, rate: Str, style: Style) {
+  ui.text("{digits.pad_end(width)} {start.pad_end(10)} {end.pad_end(11)} {rate}", style: style)
 }
 
 fn page_prefixes(direction: Direction) {

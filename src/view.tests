@@ -2,6 +2,7 @@
 import system { FakeDisk }
 import ./samples { invoice_csv, sheet_for, table_of }
 import ./table_file
+import ./worksheet { Worksheet }
 
 with Fs, Disk, FileInfo, FileControl = FakeDisk.new()
 
@@ -22,15 +23,21 @@ fn Picker.new(saved: [(Text, Text)] = [], size: (Int, Int) = (80, 24)) -> Picker
   Picker { app: App.new(sheet_for(invoice_csv, saved)), session: ui.Session.new(size) }
 }
 
-// Returns the words on the screen after these keys, with one space between each.
-fn Picker.press(edit self, keys: Str) -> Text {
+fn Picker.of(take sheet: Worksheet) -> Picker {
+  Picker { app: App.new(sheet), session: ui.Session.new((80, 24)) }
+}
+
+fn Picker.draw(edit self, keys: Str) -> Text {
   @session.send_keys(keys)
   frame = @session.render((edit provider) => with ui.View = edit provider {
     show(edit @app, "table.json")
   })
 
-  frame.text().words().list().join(" ")
+  frame.text()
 }
+
+// Returns the words on the screen after these keys, with one space between each.
+fn Picker.press(edit self, keys: Str) -> Text { @draw(keys).words().list().join(" ") }
 
 // Returns the selected destination after these keys.
 fn Picker.go(edit self, keys: Str) -> Text {
@@ -143,8 +150,79 @@ test "a mapping that can't be saved isn't shown as made, and can be tried again"
 test "a refusal is shown in full when the names are long" {
   long = "Mobile ".repeat(12)
   sheet = sheet_for("destination,rate\n{long}A,1\n{long}B,2\n", [("{long}A", uk.1)])
-  var picker = Picker { app: App.new(sheet), session: ui.Session.new((80, 24)) }
+  var picker = Picker.of(sheet)
   expect picker.press("o2\r").contains("but 447 is 1 under \"{long}A\".")
+}
+
+// Whether the text is in these columns of the screen, even if it wraps.
+fn shows(screen: Str, left: Size, right: Size, text: Str) -> Bool {
+  var found = ""
+  for line in screen.lines() {
+    for at, char in line.char_list() {
+      if left <= at < right and char is not (' ' | '│' | '┃') { found.push_char(char) }
+    }
+  }
+
+  found.contains(text.replace(" ", ""))
+}
+
+const middle = 32  // where the prefix panel begins, at 80 columns
+const claro = "Dominican Republic Mobile Claro"
+
+test "at 80 columns, a rate has all its places, and groups that end differently look different" {
+  groups_text = """
+    group,prefix,start,end
+    {claro} Prepaid,1809,2027-01-01,2027-02-01
+    {claro} Postpaid,1829,2027-01-01,2027-02-01
+    """
+  var picker = Picker.of(sheet_for("destination,rate\nDR,0.0123456789\n", [], groups_text))
+  expect picker.press("claro").contains("1809 2027-01-01 2027-02-01 0.0123456789")
+  expect shows(picker.draw(""), 0, middle, "• {claro} Prepaid • {claro} Postpaid")
+}
+
+type Length = Int where 1 <= it <= 100
+
+test "at 80 columns, no name, prefix or rate is cut short" (
+  name_length: Length,
+  group_length: Length,
+  prefix_length: Length,
+  rate: Rate,
+  has_spaces: Bool,
+) {
+  filler = (if has_spaces { "Mobile " } else { "Mobile" }).repeat(20)
+  name = "N{filler[..name_length - 1]}."
+  group = "G{filler[..group_length - 1]}."
+  digits = "1234567890".repeat(10)[..prefix_length]
+  invoice_text = "destination,rate\n{name},{rate}\n"
+  groups_text = "group,prefix,start,end\n{group},{digits},2027-01-01,2027-02-01\n"
+  var picker = Picker.of(sheet_for(invoice_text, [], groups_text))
+
+  searching = picker.draw("g")
+  expect shows(searching, 0, middle, group)
+  for screen in [searching, picker.draw("\r")] {
+    expect shows(screen, middle, 80, group) and not screen.contains("…")
+    expect shows(screen, middle, 80, "{digits} 2027-01-01 2027-02-01 {rate_text(rate)}")
+  }
+
+  screen = picker.draw("")
+  header = screen.lines()[1].char_list()
+  rate_column = header.find('R') else panic("the header has Rate")
+  group_column = header.find('G') else panic("the header has Group")
+  expect shows(screen, 0, rate_column, name) and shows(screen, group_column, 80, group)
+  expect shows(screen, rate_column, group_column, rate_text(rate))
+}
+
+test "Page Down reaches every prefix, even where their rows wrap" {
+  lead = each("44", "441234567890123")
+  var groups_text = "group,prefix,start,end\n"
+  for ending in 10..30 { groups_text.add("UK,{lead}{ending},2027-01-01,2027-02-01\n") }
+  var picker = Picker.of(sheet_for("destination,rate\nA,0.0123456789\n", [], groups_text))
+  var pages: List<Text> = [picker.draw("uk")]
+  for _ in 0..10 { pages.push(picker.draw(page_down)) }
+  for ending in 10..30 {
+    row = "{lead}{ending} 2027-01-01 2027-02-01 0.0123456789"
+    expect pages.any(page => shows(page, middle, 80, row))
+  }
 }
 
 table Step        | keys: Str {
