@@ -1,0 +1,310 @@
+// Two analysts press random keys on generated invoices, and share a table. The screens and the file
+// are compared with a plain model, which tries every call on every day. It sees only what the
+// analysts do, and shares no code with the program's rules.
+import io
+import system { FakeDisk }
+import extra/term_ui as ui
+import ./app { App }
+import ./mapping_table
+import ./samples { sheet_for, table_of }
+import ./table_file
+import ./view
+
+with Fs, Disk, FileInfo, FileControl = FakeDisk.new()
+
+// There are few of each thing, so that they often meet.
+type Name = ann | bo | cy | di
+type Group = red | redder | blue | gone  // The last isn't in the groups' file.
+
+table Price | text: Str {
+  low       | "0.01"
+  high      | "0.0100000001"
+  credit    | "-10"
+}
+
+table Digits | text: Str {
+  short      | "4"
+  middle     | "44"
+  long       | "447"
+  beside     | "45"
+  zero       | "04"
+}
+
+const known_groups: List<Group> = [:red, :redder, :blue]
+const numbers: List<Text> = ["400", "440", "447", "450", "040"]
+const dates: List<Text> = ["2026-12-31", "2027-01-01", "2027-02-28", "2028-02-29", "9999-12-31"]
+
+// A period is given by positions in `dates`.
+type Day = Int where 0 <= it <= 4
+data Range { digits: Digits, start: Day, end: Day } where start < end
+data Line { name: Name, price: Price }
+data Bill { line: Line, range: Range }
+
+type Groups = [[Range; 2]; 3]
+type Invoice = List<Line> where 1 <= it.size <= 5
+type Mappings = Map<Name, Group>
+
+fn Bill.covers(self, number: Str, day: Int) -> Bool {
+  number.starts_with(@range.digits.text) and @range.start <= day < @range.end
+}
+
+fn Bill.words(self) -> Text {
+  "{@range.digits.text} is {@line.price.text} under \"{@line.name}\""
+}
+
+// What one analyst knows: the files as they were read, and the table as it was last seen.
+data Desk { groups: Groups, lines: List<Line>, mappings: Mappings }
+
+// Returns each refusal that would be true of this name.
+fn Desk.refusals(self, name: Name) -> List<Text> {
+  var bills = List<Bill>(), refusals = List<Text>()
+  for line in @lines {
+    if @mappings.get(line.name) is some(group) and group != :gone {
+      for range in @groups[Int(group)] { bills.push(Bill { line, range }) }
+    }
+  }
+
+  for ours in bills.filter(bill => bill.line.name == name) {
+    for theirs in bills.filter(bill => bill.line.price != ours.line.price) {
+      days = [0, 1, 2, 3].filter(
+        day => numbers.any(number => ours.covers(number, day) and theirs.covers(number, day))
+      )
+      if days.is_empty() { continue }
+      refusals.push(
+        "Prefixes {ours.range.digits.text} and {theirs.range.digits.text} overlap from"
+          + " {dates[days[0]]} until {dates[days[days.size - 1] + 1]} (not included)."
+          + " {ours.words()}, but {theirs.words()}."
+      )
+    }
+  }
+
+  refusals
+}
+
+fn Desk.status(self, name: Name) -> Text {
+  group = @mappings.get(name) else return "(unmapped)"
+  if group == :gone { return "(missing) gone" }
+  if @refusals(name).is_empty() { "{group}" } else { "(refused) {group}" }
+}
+
+fn Desk.is_mapped(self, name: Name) -> Bool { not @status(name).starts_with("(") }
+
+// Looks from a row round the invoice, by steps of 1 or -1, and comes back to that row last.
+fn Desk.next_unmapped(self, row: Size, step: Int) -> Size {
+  var at: Int = row
+  for _ in @lines {
+    at = (at + step).floor_mod(@lines.size)
+    if not @is_mapped(@lines[at].name) { break }
+  }
+
+  at
+}
+
+// What an analyst can read on the screen.
+data Screen {
+  title: Text,
+  rows: List<Text>,
+  selected_row: Size,
+  is_searching: Bool,
+  selected_group: Group?,
+  prefixes: List<Text>,
+  message: Text,
+}
+
+fn squeezed(text: Str) -> Text { text.words().list().join(" ") }
+
+// Returns the rows of a panel that aren't blank. `part` counts the side borders to its left.
+fn panel_rows(lines: [Str], borders: Size, part: Size) -> List<Text> {
+  lines
+    .filter(line => line.count("│") == borders)
+    .map(line => squeezed(line.split_text("│").get(part) else panic("it has that many")))
+    .filter(row => not row.is_empty())
+}
+
+type Run { app: App, session: ui.Session }
+
+fn Run.press(edit self, keys: Str) -> Screen {
+  @session.send_keys(keys)
+  frame = @session.render((edit provider) => with ui.View = edit provider {
+    view.show(edit @app, "table.json")
+  })
+
+  (text, highlighted) = (frame.text(), ui.highlighted_text(frame))
+  (lines, selections) = (text.lines(), highlighted.lines())
+  rows = panel_rows(lines, 2, 1).split_off(1)
+  bottom = lines.find_last_where(line => line.starts_with("╰")) else panic("it has panels")
+  Screen {
+    title: lines[0],
+    selected_row: rows.find(squeezed(selections[0])) else panic("a row is selected"),
+    rows,
+    is_searching: not text.contains("type part of its name"),
+    selected_group: known_groups.first_where(group => selections.has("• {group}")),
+    prefixes: panel_rows(lines, 4, 3),
+    message: squeezed(lines[bottom + 1..lines.size - 1].join(" ")),
+  }
+}
+
+type Analyst { desk: Desk, run: Run, screen: Screen }
+
+fn Analyst.new(groups: Groups, invoice: Invoice, mappings: Mappings) -> Analyst {
+  var invoice_text = "destination,rate\n", groups_text = "group,prefix,start,end\n"
+  for line in invoice { invoice_text.add("{line.name},{line.price.text}\n") }
+  for group in known_groups {
+    for range in groups[Int(group)] {
+      groups_text.add("{group},{range.digits.text},{dates[range.start]},{dates[range.end]}\n")
+    }
+  }
+
+  saved = table_file.load("table.json").mappings.map((name, group) => (name, group))
+  sheet = sheet_for(invoice_text, saved, groups_text)
+  var run = Run { app: App.new(sheet), session: ui.Session.new((80, 24)) }
+  screen = run.press("")
+  desk = Desk { groups, lines: Set.of(invoice).keys(), mappings }
+  expect screen.selected_row
+    == (desk.lines.find_where(line => not desk.is_mapped(line.name)) else 0)
+  Analyst { desk, run, screen }
+}
+
+fn Analyst.press(edit self, keys: Str) { @screen = @run.press(keys) }
+
+fn Analyst.line(self) -> Line { @desk.lines[@screen.selected_row] }
+
+fn Analyst.check_screen(self) {
+  mapped = @desk.lines.count(line => @desk.is_mapped(line.name))
+  expect @screen.title.contains(" {mapped} of {@desk.lines.size} mapped")
+  expect @screen.rows
+    == @desk.lines.map(line => "{line.name} {line.price.text} {@desk.status(line.name)}")
+
+  Line { name, price } = @line()
+  if (@screen.selected_group else @desk.mappings.get(name)) is some(group) and group != :gone {
+    expect @screen.prefixes[1..] == @desk.groups[Int(group)].map(
+      range => "{range.digits.text} {dates[range.start]} {dates[range.end]} {price.text}"
+    )
+  } else {
+    expect @screen.prefixes == ["This name has no group yet."]
+  }
+
+  if @screen.message.strip_prefix("The saved mapping is refused. ") is some(refusal) {
+    expect @desk.refusals(name).has(refusal)
+  }
+
+  if @screen.message.starts_with("Enter maps") {
+    expect @screen.selected_group is some(group)
+      and @screen.message == "Enter maps \"{name}\" to \"{group}\"."
+  }
+}
+
+fn Analyst.go_to_unmapped(edit self, keys: Str, step: Int) {
+  expected = @desk.next_unmapped(@screen.selected_row, step)
+  @press(keys)
+  expect @screen.selected_row == expected
+}
+
+// The name and the group are those that are highlighted as the key is pressed.
+fn Analyst.enter(edit self, edit file: Mappings) {
+  if not @screen.is_searching { return @go_to_unmapped("\r", 1) }
+  (name, chosen) = (@line().name, @screen.selected_group)
+  @press("\r")
+  expect @line().name == name
+  group = chosen else return
+
+  @desk.mappings = file
+  var proposed = copy @desk
+  proposed.mappings[name] = group
+  refusals = proposed.refusals(name)
+  if refusals.is_empty() {
+    expect @screen.message.starts_with("Saved.")
+    file = copy proposed.mappings
+    @desk = proposed
+  } else {
+    expect refusals.any(refusal => @screen.message == "Refused. {refusal}")
+  }
+}
+
+fn Analyst.unmap(edit self, edit file: Mappings) {
+  name = @line().name
+  @press("\x18")
+  if not @desk.mappings.has(name) { return }
+  expect @screen.message
+    == if file.swap_remove(name) is some(group) {
+      "The mapping to \"{group}\" is removed."
+    } else {
+      "Another run has already removed that mapping."
+    }
+
+  @desk.mappings = file
+}
+
+table Key   | bytes: Str {
+  space     | " "
+  letter    | "r"
+  backspace | "\x7f"
+  escape    | "\x1b"
+  up        | "\x1b[A"
+  down      | "\x1b[B"
+  page_up   | "\x1b[5~"
+  page_down | "\x1b[6~"
+}
+
+type Action =
+  | map_to(Group)
+  | map_next_to(Group)
+  | map_to_second_match
+  | enter
+  | unmap
+  | next
+  | previous
+  | press(Key)
+  | restart(Invoice)
+
+fn Analyst.act(edit self, action: Action, edit file: Mappings) {
+  match action {
+    :map_to(group) => {
+      @press("\x15{group}")
+      expect @screen.selected_group == known_groups.first_where(known => known == group)
+      @check_screen()
+      @enter(edit file)
+    }
+    :map_next_to(group) => {
+      @act(:next, edit file)
+      @act(:map_to(group), edit file)
+    }
+    :map_to_second_match => {
+      @press("\x15red\x1b[B")
+      expect @screen.selected_group == :redder
+      @enter(edit file)
+    }
+    :enter => @enter(edit file)
+    :unmap => @unmap(edit file)
+    :next => @go_to_unmapped("\t", 1)
+    :previous => @go_to_unmapped("\x1b[Z", -1)
+    :press(key) => @press(key.bytes)
+    :restart(invoice) => self = Analyst.new(@desk.groups, invoice, file)
+  }
+}
+
+fn as_table(mappings: Mappings) -> mapping_table.Table {
+  table_of(mappings.map((name, group) => ("{name}", "{group}")))
+}
+
+type Turns = List<(Bool, Action)> where it.size <= 25
+
+test "whatever two analysts type, their screens and the file agree with the model" (
+  groups: Groups,
+  invoice: Invoice,
+  second_invoice: Invoice?,
+  saved: Mappings,
+  turns: Turns,
+) {
+  var file = copy saved
+  if not file.is_empty() { io.save("table.json", mapping_table.encode(as_table(file))) }
+  var first = Analyst.new(groups, invoice, file)
+  var second = Analyst.new(groups, second_invoice else invoice, file)
+  first.check_screen()
+  for (is_first, action) in turns {
+    edit analyst = if is_first { first } else { second }
+    analyst.act(action, edit file)
+    analyst.check_screen()
+    expect table_file.load("table.json") == as_table(file)
+  }
+}
