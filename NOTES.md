@@ -40,4 +40,6 @@
 - A run sees another run's mappings when it next tries a change, and checks the change against them.
   If both change one name, the later change stays, and Ctrl-X names the group that it really
   removed. A change waits up to five seconds for its turn.
-- If a save fails, the screen says so and shows the mapping as it was.
+- If a save fails, the screen says so and shows the mapping as it was. If only its last step failed,
+  the file may have the change all the same, and the screen shows that after the next change.
+- If the table's file disappears, the next change writes this run's whole table again.

@@ -77,3 +77,43 @@ test "runs that save at once lose nothing, and only one of two that clash is acc
   expect accepted[0] != accepted[1] and accepted[2]
   expect load("table.json") == table_of([if accepted[0] { uk } else { o2 }, france])
 }
+
+test "whichever step of a save fails, no other mapping is lost, and it can be tried again" {
+  var sheet = sheet_for(invoice_csv)
+  save(edit sheet, uk)
+  Fs.failing_changes = [each(0..15)]
+  is_saved = {
+    save(edit sheet, france)
+    true
+  } catch io.Error(_) {
+    false
+  }
+
+  expect sheet.table == if is_saved { table_of([uk, france]) } else { table_of([uk]) }
+
+  // The last step syncs the folder. If that fails, the new file is already in place.
+  expect [sheet.table, table_of([uk, france])].has(load("table.json"))
+
+  Fs.failing_changes = []
+  save(edit sheet, france)
+  expect load("table.json") == table_of([uk, france])
+}
+
+test "a change waits five seconds for its turn, and no longer" {
+  (held_for, is_expected) = each((4900ms, true), (5100ms, false))
+  var sheet = sheet_for(invoice_csv)
+  (is_saved, _) = tasks.all(
+    () => {
+      _ = tasks.sleep(1ms)
+      save(edit sheet, france) catch io.Error { reason: :busy, .. } { return false }
+      true
+    },
+    () => io.update("table.json", _ => {
+      _ = tasks.sleep(held_for)
+      mapping_table.encode(table_of([uk])).into_bytes()
+    }),
+  )
+
+  expect is_saved == is_expected
+  expect load("table.json") == if is_saved { table_of([uk, france]) } else { table_of([uk]) }
+}
