@@ -43,14 +43,34 @@ fit on its row wraps onto the next. A name of over 100 characters may need a lar
 - Two prefixes overlap exactly when one begins with the other. Two periods overlap exactly when each
   starts before the other ends, which is when some day is in both.
 - A mapping is refused exactly when a call that it covers would cost two rates on this invoice.
-- A refusal holds two prefixes that really clash, and exactly the dates that they share.
-- A saved mapping that clashes at this invoice's rates never has the status "mapped".
+- A refusal's words give two prefixes that really clash, exactly the dates that they share, and each
+  one's own name and rate. A rate loses nothing but zeros at its end.
+- A name's status is "unmapped" exactly when the table doesn't have it, and "missing" exactly when
+  its group is gone. Otherwise it's "refused" if one of its calls costs two rates, and "mapped" if
+  none does. Each status but the first names the group that the table has for it.
 - Mapping or unmapping a name changes no other name's mapping, and a refusal changes none.
-- The text that a table is saved as reads back as the same table.
+- The text that a table is saved as reads back as the same table. A file that can't be read is never
+  taken for an empty table.
+- A change is checked against what the file holds at that moment. What's handed over to be written
+  is that table with just this change, so it keeps another run's mappings. Nothing else in the
+  program writes a file.
+- The picker counts a change as made exactly when writing it succeeded, and then has the table that
+  was written. Accepting a group maps the selected name to the chosen group.
+
+The proofs start from the rows that were read from the CSV files. They stop at the picker's state,
+before it's drawn, and at Stet's `io.update`, which locks, writes and syncs the file. They don't rule
+out a panic.
+
+## What's checked as it runs
+- A prefix is digits, a period ends after it starts, and a name isn't blank.
+- The selected row exists, and so does the group whose prefixes are shown.
 
 ## What's only tested
 - Reading the CSV files, and finding groups by name.
-- The screen and its keys, including the wording of a refusal, and that the name and the group on
-  the screen are the ones that get mapped.
-- Writing the table to disk: after a kill, a power cut or a full disk, and with two runs at once.
-- A rate sheet of 5,000 names and 300,000 prefixes, where a mapping takes about 0.15 seconds.
+- The screen and its keys, including that the highlighted name and group are the ones that get
+  mapped. src/model.tests has two analysts press random keys on generated invoices, and compares
+  both screens and the file with a plain model after each step.
+- That names, prefixes and rates aren't cut short at 80 columns.
+- That a change which was written stays on the disk: after a kill, a power cut, a full or failing
+  disk, and with several runs at once.
+- A rate sheet of 5,000 names and 300,000 prefixes, where a mapping takes about 0.2 seconds.
