@@ -58,8 +58,8 @@ fit on its row wraps onto the next. A name of over 100 characters may need a lar
   was written. Accepting a group maps the selected name to the chosen group.
 
 The proofs start from the rows that were read from the CSV files. They stop at the picker's state,
-before it's drawn, and at Stet's `io.update`, which locks, writes and syncs the file. They don't rule
-out a panic.
+before it's drawn, and at Stet's `io.update`, which locks, writes and syncs the file. They don't
+rule out a panic.
 
 ## What's checked as it runs
 - A prefix is digits, a period ends after it starts, and a name isn't blank.

@@ -56,8 +56,9 @@ pub fn Clash.explanation(self) -> Text {
     (ours, theirs) = (@ours.entry.prefix, @theirs.entry.prefix)
     if @shares_exactly(dates) {
       result
-        == "Prefixes {ours} and {theirs} overlap from {dates.start} until {dates.end} (not included)."
-          + " {ours} is {rate_text(@ours.line.rate)} under \"{@ours.line.destination}\","
+        == "Prefixes {ours} and {theirs} overlap from {dates.start} until {dates.end}"
+          + " (not included). {ours} is {rate_text(@ours.line.rate)}"
+          + " under \"{@ours.line.destination}\","
           + " but {theirs} is {rate_text(@theirs.line.rate)} under \"{@theirs.line.destination}\"."
     }
   }

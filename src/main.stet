@@ -55,6 +55,11 @@ fn load_table(path: Path) -> Table {
 }
 
 fn load(options: Options) -> App {
+  // The picker starts with the table that was read, and never without one.
+  claim if succeeds {
+    last table_file.load(_) returned table and identical(result.sheet.table, table)
+  }
+
   inputs = Inputs {
     lines: read_csv(options.invoice.path(), invoice.parse),
     groups: read_csv(options.groups.path(), groups.parse),
