@@ -80,6 +80,9 @@ pub type Status =
 fn list_charges(inputs: Inputs, table: Table) -> List<Charge> {
   claim every charge: Charge { result.has(charge) == inputs.charges(table, charge) }
 
+  // What's searched grows with the groups' file, and not with the invoice.
+  claim result.size <= 2 * inputs.groups.values().sum(entries => entries.size)
+
   var charges = List<Charge>()
   for at, line in inputs.lines {
     invariant every charge: Charge {
