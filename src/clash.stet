@@ -32,6 +32,18 @@ pub spec fn Clash.is_for(self, name: Str, charges: [Charge]) -> Bool {
   @ours.line.destination == name and charges.has(@ours) and charges.has(@theirs)
 }
 
+// Returns the clash that another line has, if it's billed on the same entry as ours. Its rate can't
+// equal both of the two.
+pub fn Clash.for_line(self, line: Line) -> Clash {
+  claim result.ours == Charge { line, entry: @ours.entry }
+  claim result.theirs == @theirs or result.theirs == @ours
+
+  Clash {
+    ours: Charge { line, entry: @ours.entry },
+    theirs: if line.rate != @theirs.line.rate { @theirs } else { @ours },
+  }
+}
+
 // Whether the period has every day that the two charges share, and no other.
 spec fn Clash.shares_exactly(self, dates: Period) -> Bool {
   every day: Date {
