@@ -36,3 +36,8 @@ expect rate_text(0.0120) == "0.012" and rate_text(10) == "10" and rate_text(0) =
 test "a rate's text reads back as that rate" (rate: Rate) {
   expect parse("destination,rate\nUK,{rate_text(rate)}\n")[0].rate == rate
 }
+
+test "columns that aren't used may share a heading" {
+  expect parse("destination,Currency,rate,Amount,Currency\nUK,EUR,0.01,5,USD\n")
+    == [Line { destination: "UK", rate: 0.01 }]
+}
