@@ -41,3 +41,36 @@ test "columns that aren't used may share a heading" {
   expect parse("destination,Currency,rate,Amount,Currency\nUK,EUR,0.01,5,USD\n")
     == [Line { destination: "UK", rate: 0.01 }]
 }
+
+// There are few headings, so that they often repeat.
+table Heading | cell: Str {
+  empty       | ""
+  space       | " "
+  minutes     | "Minutes"
+  capitals    | "MINUTES"
+  numbered    | "Minutes 1"
+  like_rate   | "rate 2"
+  two_lines   | "\"Amount,\n\"\"net\"\"\""
+}
+
+test "other columns change nothing, whatever their headings and wherever they are" (
+  others: List<(Heading, u8)>,
+  has_mark: Bool,
+) {
+  var header: List<Text> = ["Rate", "destination"], row: List<Text> = ["0.01", "UK"]
+  for (heading, place) in others {
+    at = place % (header.size + 1)
+    header.insert(at, heading.cell)
+    row.insert(at, "7")
+  }
+
+  text = "{if has_mark { "\u{feff}" } else { "" }}{header.join(",")}\n{row.join(",")}\n"
+  expect parse(text) == [Line { destination: "UK", rate: 0.01 }]
+  expect problem(text + row.join(",").replace("UK", ""))
+    == "destination: can't be blank, on line {text.count("\n") + 1}"
+}
+
+test "two rate columns are a mistake, since either could be meant" {
+  expect problem("destination,rate,{each("rate", " RATE")}\nUK,1,2\n")
+    == "two columns have the same name, on line 1"
+}
