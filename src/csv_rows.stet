@@ -4,13 +4,32 @@ import csv
 // Why a file can't be used, and where.
 pub data BadFile { message: Text }
 
+fn column_name(heading: Str) -> Text { heading.trim().lower_ascii() }
+
+// A named reader refuses any repeated heading, so this adds its position to each that isn't wanted.
+fn number_other_columns(text: Str, wanted: [Text]) -> Text {
+  var header = csv.reader(text, ','), changes = List<csv.Change>()
+  if not header.next() { return text }
+  for at, heading in header.row {
+    if not wanted.has(column_name(heading)) {
+      changes.push(:set(header.row_number, at, "{heading} {at}"))
+    }
+  }
+
+  csv.with_changes(text, csv.Writer.for_programs(','), changes) catch csv.MissingRow(_) {
+    panic("the header was just read")
+  }
+}
+
 // Calls `handle` with each row and the number of its line. Columns are found by name, whatever
 // their case or order, and other columns are ignored. Spaces around a cell are dropped.
 pub fn each_row<Row: csv.Csv + Owned>(text: Str, handle: fn(Row, Size) fails BadFile) {
   {
-    var reader = csv.named_reader(text, ',')
-    reader.rename_columns(name => name.trim().lower_ascii())
-    for column in csv.column_names<Row>() {
+    wanted = csv.column_names<Row>()
+    numbered = number_other_columns(text, wanted)
+    var reader = csv.named_reader(numbered, ',')
+    reader.rename_columns(column_name)
+    for column in wanted {
       if not reader.names.has(column) {
         fail BadFile { message: "it has no column named {column}" }
       }
