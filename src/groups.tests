@@ -30,3 +30,11 @@ test "a mistake is reported with its place" {
   expect problem("UK,44,2027-01-01,{each("2027-02-29", "01/02/2027", "")}")
     == "end: must be a date, such as 2026-01-02, on line 2"
 }
+
+test "no kind of space at its ends makes a name another group's" {
+  space = each(" ", "\t", "\u{a0}", "\u{2003}", "\u{202f}", "\u{3000}")
+  dates = "2027-01-01,2027-02-01"
+  groups = parse("{header}UK,441,{dates}\nUK{space},442,{dates}\n{space}UK,443,{dates}\n")
+  expect groups.keys() == ["UK"] and groups["UK"].size == 3
+  expect problem("{space},44,{dates}") == "group: can't be blank, on line 2"
+}

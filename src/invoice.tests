@@ -74,3 +74,11 @@ test "two rate columns are a mistake, since either could be meant" {
   expect problem("destination,rate,{each("rate", " RATE")}\nUK,1,2\n")
     == "two columns have the same name, on line 1"
 }
+
+test "no kind of space at its ends is part of a name or a heading" {
+  space = each(" ", "\t", "\u{a0}", "\u{2003}", "\u{202f}", "\u{3000}")
+  expect parse("destination,rate\nUK{space},1\n{space}UK,1\n")
+    == [Line { destination: "UK", rate: 1 }]
+  expect parse("{space}destination,rate{space}\nUK,1\n{space},{space}\n").size == 1
+  expect problem("destination,rate\n{space},1\n") == "destination: can't be blank, on line 2"
+}
