@@ -22,8 +22,8 @@
 7. A mapping that's shown as accepted is saved, and neither a crash nor a second run loses it.
 
 ## Other rules
-- Destination and group names match exactly, apart from spaces at their ends. "UK Mob" and "UK MOB"
-  are mapped separately. Only the search ignores case and accents.
+- Destination and group names match exactly, apart from spaces of any kind at their ends. "UK Mob"
+  and "UK MOB" are mapped separately. Only the search ignores case and accents.
 - Rates are compared by value, so 0.01 is 0.010. One with over ten decimal places is a mistake in
   the file, and is never rounded. Zero and negative rates are allowed.
 - Invoice rows that repeat a name and a rate are shown once. An invoice with no rows is a mistake.

@@ -1,10 +1,11 @@
 // Reads the CSV files that analysts export from their spreadsheets.
 import csv
+import unicode
 
 // Why a file can't be used, and where.
 pub data BadFile { message: Text }
 
-fn column_name(heading: Str) -> Text { heading.trim().lower_ascii() }
+fn column_name(heading: Str) -> Text { unicode.trim(heading).lower_ascii() }
 
 // A named reader refuses any repeated heading, so this adds its position to each that isn't wanted.
 fn number_other_columns(text: Str, wanted: [Text]) -> Text {
@@ -22,7 +23,7 @@ fn number_other_columns(text: Str, wanted: [Text]) -> Text {
 }
 
 // Calls `handle` with each row and the number of its line. Columns are found by name, whatever
-// their case or order, and other columns are ignored. Spaces around a cell are dropped.
+// their case or order, and other columns are ignored. ASCII spaces around a cell are dropped.
 pub fn each_row<Row: csv.Csv + Owned>(text: Str, handle: fn(Row, Size) fails BadFile) {
   {
     wanted = csv.column_names<Row>()
@@ -37,7 +38,7 @@ pub fn each_row<Row: csv.Csv + Owned>(text: Str, handle: fn(Row, Size) fails Bad
 
     while reader.next() {
       // A spreadsheet exports an empty row as a line of commas.
-      if reader.row.all(cell => cell.is_blank()) { continue }
+      if reader.row.all(cell => unicode.trim(cell).is_empty()) { continue }
       handle(reader.decode<Row>(csv.RecordOptions { trim_cells: true }), reader.line)
     }
   } catch e {

@@ -2,7 +2,7 @@
 import csv
 import time { Date }
 import ./csv_rows { BadFile }
-import ./invoice { Name }
+import ./invoice
 import ./period { Period }
 import ./prefix { Prefix }
 
@@ -12,13 +12,15 @@ pub data Entry { prefix: Prefix, period: Period }
 // Each group's entries, by its name. Both are in the order of the file.
 pub type Groups = Map<Text, List<Entry>>
 
-data Row { group: Name, prefix: Text, start: Date, end: Date }
+data Row { group: Text, prefix: Text, start: Date, end: Date }
 
 Row is csv.Csv
 
 pub fn parse(text: Str) -> Groups {
   var groups = Groups()
   csv_rows.each_row<Row>(text, (row, line_number) => {
+    name = invoice.parse_name(row.group)
+      else fail BadFile { message: "group: can't be blank, on line {line_number}" }
     digits = prefix.parse(row.prefix)
       else fail BadFile { message: "prefix: must be digits, on line {line_number}" }
     if not (row.start < row.end) {
@@ -26,7 +28,7 @@ pub fn parse(text: Str) -> Groups {
     }
 
     entry = Entry { prefix: digits, period: Period { start: row.start, end: row.end } }
-    groups.get_or_insert(row.group, []).push(entry)
+    groups.get_or_insert(name, []).push(entry)
   })
 
   groups
