@@ -25,3 +25,9 @@ test "typing goes back to the best match" {
   search.set_typed("ukm")
   expect search.choice() == "United Kingdom Mobile"
 }
+
+test "a whole name comes before one that has its words in another order" {
+  var search = Search.new(["Zone 1 Band 2", "Zone 2 Band 1"])
+  search.set_typed("Zone 2 Band 1")
+  expect search.choice() == "Zone 2 Band 1"
+}
