@@ -31,3 +31,43 @@ test "a whole name comes before one that has its words in another order" {
   search.set_typed("Zone 2 Band 1")
   expect search.choice() == "Zone 2 Band 1"
 }
+
+// There are few words, so that names often have the same ones.
+table Word | text: Str {
+  one      | "1"
+  two      | "2"
+  twelve   | "12"
+  zone     | "Zone"
+  capitals | "ZONE"
+  accented | "Zoné"
+  slashed  | "A/Zone"
+}
+
+type Words = List<Word> where 1 <= it.size <= 3
+
+fn plainly(name: Str) -> Text { name.lower_ascii().replace("é", "e") }
+
+test "typing a group's whole name chooses it, whatever other groups there are" (
+  drawn: List<Words>,
+) {
+  names = Set.of(drawn.map(words => words.map(word => word.text).join(" "))).keys()
+  var search = Search.new(names)
+  for name in names {
+    for typed in [name, " {name} "] {
+      search.set_typed(typed)
+      expect search.choice() == name
+    }
+
+    // Without its capitals and accents, it may fit several.
+    search.set_typed(plainly(name))
+    expect search.choice() is some(chosen) and plainly(chosen) == plainly(name)
+  }
+}
+
+test "a group can be found by its whole name, whatever its characters" (cell: Text) {
+  name = unicode.trim(cell)
+  if name.is_empty() { return }
+  var search = Search.new(["Other", name])
+  search.set_typed(name)
+  expect search.choice() == name
+}
