@@ -30,7 +30,7 @@ fit on its row wraps onto the next. A name of over 100 characters may need a lar
 
 | Key | What it does |
 |-|-|
-| Any text | Finds groups by parts of their names. A space by itself lists them all |
+| Any text | Finds groups by parts of their names. A whole name comes first, and a space by itself lists them all |
 | Enter | Maps the name to the selected group. With nothing typed, goes to the next unmapped name |
 | Up, Down | Move through the groups that were found. With nothing typed, move through the invoice |
 | Tab, Shift-Tab | Go to the next or the previous unmapped name |

@@ -1,4 +1,5 @@
 // Finds groups by parts of their names.
+import text_search
 import unicode
 import extra/fuzzy
 
@@ -17,7 +18,18 @@ pub fn Search.set_typed(edit self, typed: Str) {
   // A capital would make the query match by case, and partners' names are often in capitals.
   query = fuzzy.query(unicode.lower(typed))
   limit = if typed.is_empty() { 0 } else { @names.size }
-  @matches = Frozen.of(query.best_match_indexes(@names.value, limit))
+  var matches = query.best_match_indexes(@names.value, limit)
+
+  // The query takes words in any order, so "Zone 2 Band 1" fits "Zone 1 Band 2" as well as itself.
+  // A name that's typed in full goes first, and then any that differ only in case or accents.
+  whole = unicode.trim(typed)
+  folded = text_search.fold(whole)
+  matches.sort_by_int(at => {
+    name = @names.value[at]
+    if name == whole { 0 } else if text_search.fold(name) == folded { 1 } else { 2 }
+  })
+
+  @matches = Frozen.of(matches)
   @typed = typed
   @selected = 0
 }
