@@ -57,7 +57,9 @@ fn load_table(path: Path) -> Table {
 fn load(options: Options) -> App {
   // The picker starts with the table that was read, and never without one.
   claim if succeeds {
-    last table_file.load(_) returned table and identical(result.sheet.table, table)
+    last table_file.load(from) returned table
+      and from == options.table.path()
+      and identical(result.sheet.table, table)
   }
 
   inputs = Inputs {

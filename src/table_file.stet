@@ -15,6 +15,12 @@ pub fn load(path: Path) -> Table {
       or (result.mappings.is_empty() and io.read(path) failed io.Error { reason: :missing, .. })
   }
 
+  // It fails only if the file can't be read, or isn't a table.
+  claim if fails {
+    mapping_table.decode failed _
+      or (io.read failed _ and not (io.read failed io.Error { reason: :missing, .. }))
+  }
+
   saved = io.read(path) catch io.Error { reason: :missing, .. } { return Table.new() }
   mapping_table.decode(saved)
 }
@@ -66,8 +72,10 @@ pub fn change(path: Path, edit sheet: Worksheet, wanted: Change) -> Text? {
   }
 
   // A refusal goes by the file's mappings, and not by those that this run last saw.
-  claim if fails Clash(_) {
-    last catch_up(latest, _) returned _ and latest.refuses(wanted)
+  claim if fails Clash(found) {
+    last catch_up(latest, _) returned _
+      and latest.refuses(wanted)
+      and latest.would_cause(wanted, found)
   }
 
   var changed = copy sheet

@@ -305,6 +305,14 @@ pub spec fn Worksheet.refuses(self, change: Change) -> Bool {
   change.group is some(group) and @would_conflict(change.name, group)
 }
 
+// Whether the clash is one that the change would give its own name.
+pub spec fn Worksheet.would_cause(self, change: Change, found: Clash) -> Bool {
+  change.group is some(group)
+    and found.ours.line.destination == change.name
+    and @would_charge(change.name, group, found.ours)
+    and @would_charge(change.name, group, found.theirs)
+}
+
 // Whether this is `before` with that change made, and no other.
 pub spec fn Worksheet.is_result_of(self, before: Worksheet, change: Change) -> Bool {
   not before.refuses(change)
@@ -315,6 +323,7 @@ pub spec fn Worksheet.is_result_of(self, before: Worksheet, change: Change) -> B
 
 pub fn Worksheet.apply(edit self, change: Change) {
   claim if succeeds { @is_result_of(old self, change) } else { (old self).refuses(change) }
+  claim if fails Clash(found) { (old self).would_cause(change, found) }
 
   if change.group is some(group) { @map(change.name, group) } else { @unmap(change.name) }
 }
