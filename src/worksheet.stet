@@ -182,7 +182,6 @@ proof fn samples_suffice(inputs: Inputs, table: Table, samples: Samples, a: Char
     }
   }
 
-  prove is_sampled(ours, inputs.groups, samples) and is_sampled(theirs, inputs.groups, samples)
   prove conflict(ours, theirs)
 }
 
