@@ -10,6 +10,13 @@
 - **What if saved mappings clash at the next invoice's rates?** Nothing says which is wrong, so all
   of them are shown as refused and count as unmapped. They stay in the table until the analyst
   changes or removes one.
+- **What should the screen show if only a save's last step fails?** That step syncs the folder, when
+  the new file is already in place. The screen says "Couldn't save" and shows the mapping as it was,
+  so a mapping that's still shown may be gone from the file, which is an exception to rule 7. It
+  could read the file again, but would then show a change that a power cut may yet undo.
+- **Are names that only look the same one name?** Two that differ in a zero-width character, the kind
+  of space inside them or how an accent is encoded are separate, so such a slip in the groups' file
+  splits a group in two. They could be merged, or reported as a mistake.
 
 ## Rules that must always hold
 1. Two prefixes overlap exactly when one begins with the other.
@@ -24,6 +31,7 @@
 ## Other rules
 - Destination and group names match exactly, apart from spaces of any kind at their ends. "UK Mob"
   and "UK MOB" are mapped separately. Only the search ignores case and accents.
+- Columns that aren't used may share a heading. Repeating one that's used is a mistake in the file.
 - Rates are compared by value, so 0.01 is 0.010. One with over ten decimal places is a mistake in
   the file, and is never rounded. Zero and negative rates are allowed.
 - Invoice rows that repeat a name and a rate are shown once. An invoice with no rows is a mistake.
@@ -42,4 +50,5 @@
   removed. A change waits up to five seconds for its turn.
 - If a save fails, the screen says so and shows the mapping as it was. If only its last step failed,
   the file may have the change all the same, and the screen shows that after the next change.
+- The table's folder is never created. If it's missing, the picker opens, and each save fails.
 - If the table's file disappears, the next change writes this run's whole table again.

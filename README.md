@@ -43,8 +43,8 @@ fit on its row wraps onto the next. A name of over 100 characters may need a lar
 - Two prefixes overlap exactly when one begins with the other. Two periods overlap exactly when each
   starts before the other ends, which is when some day is in both.
 - A mapping is refused exactly when a call that it covers would cost two rates on this invoice.
-- A refusal's words give two prefixes that really clash, exactly the dates that they share, and each
-  one's own name and rate. A rate loses nothing but zeros at its end.
+- A refusal's words give two prefixes that really clash under that mapping, exactly the dates that
+  they share, and each one's own name and rate. A rate loses nothing but zeros at its end.
 - A name's status is "unmapped" exactly when the table doesn't have it, and "missing" exactly when
   its group is gone. Otherwise it's "refused" if one of its calls costs two rates, and "mapped" if
   none does. Each status but the first names the group that the table has for it.
@@ -73,4 +73,6 @@ rule out a panic.
 - That names, prefixes and rates aren't cut short at 80 columns.
 - That a change which was written stays on the disk: after a kill, a power cut, a full or failing
   disk, and with several runs at once.
-- A rate sheet of 5,000 names and 300,000 prefixes, where a mapping takes about 0.2 seconds.
+- A rate sheet of 5,000 names and 300,000 prefixes, where a mapping takes about 0.2 seconds. It's no
+  slower if thousands of names or rates share a group. It is if thousands of mapped groups each list
+  the same prefixes: 5,000 copies of one group of 60 take about 8 seconds.
