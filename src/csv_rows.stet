@@ -1,6 +1,8 @@
 // Reads the CSV files that analysts export from their spreadsheets.
 import csv
+import time { Date }
 import unicode
+import ./period { Period }
 
 // Why a file can't be used, and where.
 pub data BadFile { message: Text }
@@ -24,22 +26,30 @@ fn number_other_columns(text: Str, wanted: [Text]) -> Text {
 
 // Calls `handle` with each row and the number of its line. Columns are found by name, whatever
 // their case or order, and other columns are ignored. ASCII spaces around a cell are dropped.
-pub fn each_row<Row: csv.Csv + Owned>(text: Str, handle: fn(Row, Size) fails BadFile) {
+//
+// The file may lack the `optional` columns, but only all of them together.
+pub fn each_row<Row: csv.Csv + Owned>(
+  text: Str,
+  optional: [Str] = [],
+  handle: fn(Row, Size) fails BadFile,
+) {
   {
     wanted = csv.column_names<Row>()
     numbered = number_other_columns(text, wanted)
     var reader = csv.named_reader(numbered, ',')
     reader.rename_columns(column_name)
+    has_optional = optional.any(column => reader.names.has(column))
     for column in wanted {
-      if not reader.names.has(column) {
+      if not reader.names.has(column) and (has_optional or not optional.has(column)) {
         fail BadFile { message: "it has no column named {column}" }
       }
     }
 
+    options = csv.RecordOptions { allow_missing: optional, trim_cells: true }
     while reader.next() {
       // A spreadsheet exports an empty row as a line of commas.
       if reader.row.all(cell => unicode.trim(cell).is_empty()) { continue }
-      handle(reader.decode<Row>(csv.RecordOptions { trim_cells: true }), reader.line)
+      handle(reader.decode<Row>(options), reader.line)
     }
   } catch e {
     match e {
@@ -48,4 +58,13 @@ pub fn each_row<Row: csv.Csv + Owned>(text: Str, handle: fn(Row, Size) fails Bad
       BadFile(problem) => fail problem
     }
   }
+}
+
+// The period that a row's start and end give.
+pub fn period_of(start: Date, end: Date, line_number: Size) -> Period {
+  if not (start < end) {
+    fail BadFile { message: "end: must be after the start, on line {line_number}" }
+  }
+
+  Period { start, end }
 }

@@ -23,11 +23,7 @@ pub fn parse(text: Str) -> Groups {
       else fail BadFile { message: "group: can't be blank, on line {line_number}" }
     digits = prefix.parse(row.prefix)
       else fail BadFile { message: "prefix: must be digits, on line {line_number}" }
-    if not (row.start < row.end) {
-      fail BadFile { message: "end: must be after the start, on line {line_number}" }
-    }
-
-    entry = Entry { prefix: digits, period: Period { start: row.start, end: row.end } }
+    entry = Entry { prefix: digits, period: csv_rows.period_of(row.start, row.end, line_number) }
     groups.get_or_insert(name, []).push(entry)
   })
 

@@ -1,16 +1,20 @@
 // A partner's invoice: its destination names, and the rates that it bills for them.
 import csv
+import time { Date }
 import unicode
 import ./csv_rows { BadFile }
+import ./period { Period }
 
 // A rate with more places than this is refused. Rounding it could make two rates look the same.
 pub type Rate = Decimal(10)
 
 pub type Name = Text where not it.is_empty()
 
-pub data Line { destination: Name, rate: Rate }
+// An undated line's rate counts on every day.
+pub data Line { destination: Name, rate: Rate, dates: Period? = none }
 
-data Row { destination: Text, rate: Rate }
+// The dates are read as text, since a cell with any kind of space in it is blank.
+data Row { destination: Text, rate: Rate, start: Text = "", end: Text = "" }
 
 Row is csv.Csv
 
@@ -32,13 +36,28 @@ pub fn rate_text(rate: Rate) -> Text {
   rate.text().without_trailing_zeros()
 }
 
-// Returns the lines in order. Rows that repeat a name and a rate count as one line.
+fn parse_date(column: Str, cell: Str, line_number: Size) -> Date? {
+  if unicode.trim(cell).is_empty() { return none }
+  Date.parse(cell) else fail BadFile {
+    message: "{column}: must be a date, such as 2026-01-02, on line {line_number}",
+  }
+}
+
+fn parse_dates(row: Row, line_number: Size) -> Period? {
+  match (parse_date("start", row.start, line_number), parse_date("end", row.end, line_number)) {
+    (some(start), some(end)) => csv_rows.period_of(start, end, line_number)
+    (none, none) => none
+    else => fail BadFile { message: "start and end: only one is blank, on line {line_number}" }
+  }
+}
+
+// Returns the lines in order. Rows that repeat a name, a rate and dates count as one line.
 pub fn parse(text: Str) -> List<Line> {
   var lines = Set<Line>()
-  csv_rows.each_row<Row>(text, (row, line_number) => {
+  csv_rows.each_row<Row>(text, optional: ["start", "end"], (row, line_number) => {
     destination = parse_name(row.destination)
       else fail BadFile { message: "destination: can't be blank, on line {line_number}" }
-    _ = lines.add(Line { destination, rate: row.rate })
+    _ = lines.add(Line { destination, rate: row.rate, dates: parse_dates(row, line_number) })
   })
 
   if lines.is_empty() { fail BadFile { message: "it has no destinations" } }

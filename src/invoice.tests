@@ -1,3 +1,5 @@
+import ./samples { dated_header, january }
+
 fn problem(text: Str) -> Text {
   _ = parse(text) catch bad { return bad.message }
   "no problem"
@@ -81,4 +83,40 @@ test "no kind of space at its ends is part of a name or a heading" {
     == [Line { destination: "UK", rate: 1 }]
   expect parse("{space}destination,rate{space}\nUK,1\n{space},{space}\n").size == 1
   expect problem("destination,rate\n{space},1\n") == "destination: can't be blank, on line 2"
+}
+
+test "rows are one line only if their names, rates and dates all repeat" {
+  lines = parse("""
+    End,destination,rate, START
+    2027-01-15,UK,0.01,2027-01-01
+    2027-01-15 ,UK,0.010, 2027-01-01
+    2027-01-16,UK,0.01,2027-01-01
+    2027-01-15,UK,0.01,2027-01-14
+    ,UK,0.01,
+    """)
+  expect lines.map(line => line.dates) == [january(1, 15), january(1, 16), january(14, 15), none]
+}
+
+test "a line whose dates are both blank is undated" {
+  blank = each("", " ", "\"\"", "\u{a0}")
+  expect parse("{dated_header}UK,1,{blank},{blank}\n") == parse("destination,rate\nUK,1\n")
+}
+
+test "a mistake in a line's dates is reported with its place" {
+  (dates, message) = each(
+    ("2027-01-01,", "start and end: only one is blank"),
+    (" ,2027-01-01", "start and end: only one is blank"),
+    ("2027-02-30,2027-03-01", "start: must be a date, such as 2026-01-02"),
+    ("2027-01-01,01/02/2027", "end: must be a date, such as 2026-01-02"),
+    ("2027-01-15,2027-01-15", "end: must be after the start"),
+    ("2027-01-15,2027-01-14", "end: must be after the start"),
+  )
+  expect problem("{dated_header}UK,1,,\nUK,1,{dates}\n") == "{message}, on line 3"
+}
+
+test "the date columns come as a pair, once each" {
+  expect problem("destination,rate,start\nUK,1,\n") == "it has no column named end"
+  expect problem("destination,rate,end\nUK,1,\n") == "it has no column named start"
+  expect problem("destination,rate,start,end,End\nUK,1,,,\n")
+    == "two columns have the same name, on line 1"
 }

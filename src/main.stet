@@ -24,7 +24,7 @@ claim never uses files except [files.read, table_file.change]
 
 // Maps the destination names on a partner's invoice to your groups of dialing prefixes.
 data Options {
-  invoice: cli.File,  // a CSV file with the columns destination and rate
+  invoice: cli.File,  // a CSV file with the columns destination and rate, and maybe start and end
   groups: cli.File,   // a CSV file with the columns group, prefix, start and end
   table: cli.File,    // this partner's mapping table, which is created if it's missing
 }

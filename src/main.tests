@@ -3,7 +3,7 @@ import extra/tui
 import server/scenarios {
   CommandResult, HostProcess, becomes_true, run_command, start_command, write_file,
 }
-import ./samples { groups_csv, invoice_csv }
+import ./samples { dated_header, groups_csv, invoice_csv }
 
 const arguments = "invoice.csv groups.csv table.json"
 const quit = "\x11"
@@ -60,6 +60,20 @@ test "it says why it can't start" with scenarios {
       exit_code: 1,
       stderr: "destmap: \"invoice.csv\": it has no column named rate\n",
     }
+  })
+}
+
+test "a mistake in the invoice's dates stops it, and is named" with scenarios {
+  (text, ending) = each(
+    ("{dated_header}UK Mob,0.012,2027-01-01,\n", "on line 2\n"),
+    ("{dated_header}UK Mob,0.012,2027-02-30,2027-03-01\n", "on line 2\n"),
+    ("{dated_header}UK Mob,0.012,2027-01-15,2027-01-15\n", "on line 2\n"),
+    ("destination,rate,start\nUK Mob,0.012,2027-01-01\n", "it has no column named end\n"),
+  )
+  with_files(() => {
+    write_file("invoice.csv", text)
+    stopped = run_command(arguments)
+    expect stopped.exit_code == 1 and stopped.stderr.ends_with(ending)
   })
 }
 

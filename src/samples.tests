@@ -1,7 +1,9 @@
 // A small invoice and its groups, which several modules' tests share.
+import time { Date }
 import ./groups
 import ./invoice
 import ./mapping_table { Table }
+import ./period { Period }
 import ./worksheet { Inputs, Worksheet }
 
 pub const invoice_csv = """
@@ -19,6 +21,16 @@ pub const groups_csv = """
   France Fixed,331,2026-01-01,2028-01-01
   France Fixed,332,2026-06-01,2027-06-01
   """
+
+pub const dated_header = "destination,rate,start,end\n"
+
+// From one day of January 2027 until another.
+pub fn january(start: Int, end: Int) -> Period {
+  Period {
+    start: Date.of(2027, 1, start) else panic("that's a date"),
+    end: Date.of(2027, 1, end) else panic("that's a date"),
+  }
+}
 
 pub fn table_of(mappings: [(Text, Text)]) -> Table { Table { mappings: Map.of_pairs(mappings) } }
 
