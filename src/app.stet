@@ -18,6 +18,7 @@ pub type Outcome =
 // This is copied for every key, so its large parts are Frozen.
 pub type App {
   pub readonly sheet: Frozen<Worksheet>,
+  first_lines: Frozen<List<Size>>,  // the position of each name's first line, in order
   pub readonly selected_line: Size = 0,
   pub readonly search: Search,
   pub readonly outcome: Outcome? = none,  // shown until the analyst types or moves
@@ -33,9 +34,20 @@ pub table Direction | step: Int {
   backward          | -1
 }
 
+fn find_first_lines(lines: [Line]) -> List<Size> {
+  var positions = Map<Text, Size>()
+  for at, line in lines { _ = positions.get_or_insert(line.destination, at) }
+  positions.values()
+}
+
 // Starts at the first unmapped name. The invoice has to have a line.
 pub fn App.new(take sheet: Worksheet) -> App {
-  var app = App { search: Search.new(sheet.inputs.groups.keys()), sheet: Frozen.of(sheet) }
+  var app = App {
+    search: Search.new(sheet.inputs.groups.keys()),
+    first_lines: Frozen.of(find_first_lines(sheet.inputs.lines)),
+    sheet: Frozen.of(sheet),
+  }
+
   if app.is_mapped(app.line()) { app.step_to_unmapped(:forward) }
   app
 }
@@ -47,7 +59,9 @@ pub fn App.line(self) -> read Line { @lines()[@selected_line] }
 // A saved mapping that can't be used with this invoice doesn't count.
 pub fn App.is_mapped(self, line: Line) -> Bool { @sheet.status(line.destination) is :mapped(_) }
 
-pub fn App.mapped_count(self) -> Size { @lines().count(line => @is_mapped(line)) }
+pub fn App.name_count(self) -> Size { @first_lines.size }
+
+pub fn App.mapped_count(self) -> Size { @first_lines.value.count(row => @is_mapped(@lines()[row])) }
 
 pub fn App.set_typed(edit self, typed: Str) {
   @search.set_typed(typed)
@@ -65,11 +79,14 @@ pub fn App.select_line(edit self, row: Size) {
   @set_typed("")
 }
 
-// Goes round the end of the invoice, and stays where it is if no other name is unmapped.
+// Goes to another name's first line, round the end of the invoice if need be. It stays where it is
+// if no other name is unmapped.
 pub fn App.step_to_unmapped(edit self, direction: Direction) {
-  count = @lines().size
+  current = @first_lines.value.find_where(row => @lines()[row].destination == @line().destination)
+    else panic("every name has a first line")
+  count = @name_count()
   for distance in 1..count {
-    row = (@selected_line + distance * direction.step).floor_mod(count)
+    row = @first_lines.value[(current + distance * direction.step).floor_mod(count)]
     if not @is_mapped(@lines()[row]) { return @select_line(row) }
   }
 }

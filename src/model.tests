@@ -89,15 +89,18 @@ fn Desk.status(self, name: Name) -> Text {
 
 fn Desk.is_mapped(self, name: Name) -> Bool { not @status(name).starts_with("(") }
 
-// Looks from a row round the invoice, by steps of 1 or -1, and comes back to that row last.
-fn Desk.next_unmapped(self, row: Size, step: Int) -> Size {
-  var at: Int = row
-  for _ in @lines {
-    at = (at + step).floor_mod(@lines.size)
-    if not @is_mapped(@lines[at].name) { break }
-  }
+// In the order of their first lines.
+fn Desk.names(self) -> List<Name> { Set.of(@lines.map(line => line.name)).keys() }
 
-  at
+// Looks from a row's name round the others, by steps of 1 or -1.
+fn Desk.next_unmapped(self, row: Size, step: Int) -> Size {
+  var names = @names()
+  if step < 0 { names.reverse() }
+  at = names.find(@lines[row].name) else panic("it's on the invoice")
+  var others = copy names[at + 1..]
+  others.extend(names[..at])
+  next = others.first_where(name => not @is_mapped(name)) else return row
+  @lines.find_where(line => line.name == next) else panic("it's on the invoice")
 }
 
 // What an analyst can read on the screen.
@@ -170,8 +173,9 @@ fn Analyst.press(edit self, keys: Str) { @screen = @run.press(keys) }
 fn Analyst.line(self) -> Line { @desk.lines[@screen.selected_row] }
 
 fn Analyst.check_screen(self) {
-  mapped = @desk.lines.count(line => @desk.is_mapped(line.name))
-  expect @screen.title.contains(" {mapped} of {@desk.lines.size} mapped")
+  names = @desk.names()
+  mapped = names.count(name => @desk.is_mapped(name))
+  expect @screen.title.contains(" {mapped} of {names.size} mapped")
   expect @screen.rows
     == @desk.lines.map(line => "{line.name} {line.price.text} {@desk.status(line.name)}")
 

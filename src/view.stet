@@ -43,7 +43,7 @@ pub fn show(edit app: App, table_path: Path) {
 }
 
 fn invoice_panel(edit app: App) {
-  ui.panel("Invoice: {app.mapped_count()} of {app.lines().size} mapped", () => {
+  ui.panel("Invoice: {app.mapped_count()} of {app.name_count()} mapped", () => {
     selected = ui.table_list(
       "invoice",
       invoice_columns,
@@ -199,6 +199,6 @@ fn next_step(app: App) -> Text {
   }
 
   if not app.is_mapped(app.line()) { return "Type part of a group's name, to map \"{name}\"." }
-  if app.mapped_count() == app.lines().size { return "Every name is mapped." }
+  if app.mapped_count() == app.name_count() { return "Every name is mapped." }
   "Enter goes to the next unmapped name."
 }

@@ -54,6 +54,24 @@ test "it starts at the first unmapped name, and Tab skips the mapped ones" {
   expect picker.go(shift_tab) == "FR Fix"
 }
 
+// Returns the position of the selected line after these keys.
+fn Picker.row(edit self, keys: Str) -> Size {
+  _ = @press(keys)
+  @app.selected_line
+}
+
+test "the heading counts names, and Tab takes them in the order of their first lines" {
+  var picker = Picker.of(sheet_for("destination,rate\nA,1\nB,1\nA,2\nC,1\nB,2\n"))
+  expect picker.press("").contains("0 of 3 mapped")
+  expect picker.row(down + down) == 2 and picker.row(each("\t", "\r")) == 1
+  expect picker.row(down + down + down) == 4 and picker.row(shift_tab) == 0
+}
+
+test "Tab stays on a name's later line if no other name is unmapped" {
+  var picker = Picker.of(sheet_for("destination,rate\nA,1\nA,2\nFR Fix,1\n", [france]))
+  expect picker.row(down + each("\t", "\r", shift_tab)) == 1
+}
+
 test "a mapped name shows its rate beside its group's prefixes and periods" {
   var picker = Picker.new([france])
   screen = picker.press(down + down)

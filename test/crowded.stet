@@ -26,8 +26,8 @@ fn main() {
   io.save("groups.csv", groups)
   io.save("table.json", "\{\"mappings\": \{{mappings.join(", ")}}}")
   driver.play([
-    ("", "5000 of 7001 mapped"),
-    ("country\r", "5001 of 7001 mapped"),
+    ("", "5000 of 5002 mapped"),
+    ("country\r", "5001 of 5002 mapped"),
     ("\tspare\r", "Refused. Prefixes 9000 and 9000 overlap"),
   ])
 }
