@@ -13,6 +13,9 @@ pub type Name = Text where not it.is_empty()
 // An undated line's rate counts on every day.
 pub data Line { destination: Name, rate: Rate, dates: Period? = none }
 
+// The days on which the line's rate counts.
+pub fn Line.span(self) -> Period { @dates else period.all_time }
+
 // The dates are read as text, since a cell with any kind of space in it is blank.
 data Row { destination: Text, rate: Rate, start: Text = "", end: Text = "" }
 

@@ -4,6 +4,12 @@ import time { Date }
 // The end isn't included, and a period has at least one day.
 pub data Period { start: Date, end: Date } where start < end
 
+// Every other period is inside this one.
+pub const all_time = Period {
+  start: Date { year: 0, month: 1, day: 1 },
+  end: Date { year: 9999, month: 12, day: 31 },
+}
+
 pub spec fn Period.covers(self, day: Date) -> Bool { @start <= day and day < @end }
 
 pub fn overlap(a: Period, b: Period) -> Bool {

@@ -24,6 +24,16 @@ pub const groups_csv = """
 
 pub const dated_header = "destination,rate,start,end\n"
 
+// Lima has no prefix from 20 until 25 January.
+pub const changing_groups_csv = """
+  group,prefix,start,end
+  Mobile,447,2026-01-01,2028-01-01
+  O2,447802,2027-01-15,2028-01-01
+  Lima,511,2026-01-01,2027-01-10
+  Lima,5112,2027-01-10,2027-01-20
+  Lima,519,2027-01-25,2028-01-01
+  """
+
 // From one day of January 2027 until another.
 pub fn january(start: Int, end: Int) -> Period {
   Period {

@@ -6,7 +6,8 @@ import extra/term_ui as ui
 import extra/tui { Style }
 import ./app { App, Direction, Outcome }
 import ./groups { Entry }
-import ./invoice { Rate, rate_text }
+import ./invoice { Line, rate_text }
+import ./period
 import ./worksheet { Status }
 
 const plain = Style {}
@@ -19,11 +20,15 @@ const title_margins = 4
 
 const max_phone_digits = 15  // by E.164
 
-const invoice_columns = [
-  ui.TableColumn { title: "Destination" },
-  ui.TableColumn { title: "Rate", width: :fit },
-  ui.TableColumn { title: "Group" },
-]
+table Column  | title: Str    | width: ui.Length {
+  destination | "Destination" | :fill
+  rate        | "Rate"        | :fit
+  start       | "Start"       | :fixed(10)
+  end         | "End (excl.)" | :fixed(11)
+  group       | "Group"       | :fill
+}
+
+const undated_columns: List<Column> = [:destination, :rate, :group]
 
 // This runs again after every key, so it changes the state only inside a handler.
 pub fn show(edit app: App, table_path: Path) {
@@ -43,24 +48,29 @@ pub fn show(edit app: App, table_path: Path) {
 }
 
 fn invoice_panel(edit app: App) {
+  has_dates = app.lines().any(line => line.dates is not none)
+  columns: [Column] = if has_dates { Column.all } else { undated_columns }
   ui.panel("Invoice: {app.mapped_count()} of {app.name_count()} mapped", () => {
     selected = ui.table_list(
       "invoice",
-      invoice_columns,
+      columns.map(column => ui.TableColumn { title: column.title, width: column.width }),
       app.lines().size,
       app.selected_line,
       takes_focus: false,
-      (row, column) => {
-        line = app.lines()[row]
-        match column {
-          0 => ui.text(line.destination)
-          1 => ui.text(rate_text(line.rate))
-          else => status_cell(app.sheet.status(line.destination))
-        }
-      },
+      (row, column) => invoice_cell(app, app.lines()[row], columns[column]),
     )
     if selected != app.selected_line { app.select_line(selected) }
   })
+}
+
+fn invoice_cell(app: App, line: Line, column: Column) {
+  match column {
+    :destination => ui.text(line.destination)
+    :rate => ui.text(rate_text(line.rate))
+    :start => ui.label(line.dates.map(dates => "{dates.start}") else "")
+    :end => ui.label(line.dates.map(dates => "{dates.end}") else "")
+    :group => status_cell(app.sheet.status(line.destination))
+  }
 }
 
 fn status_cell(status: Status) {
@@ -109,26 +119,27 @@ fn match_list(edit app: App) {
 
 fn prefixes_panel(app: App) {
   line = app.line()
-  if app.search.choice() is some(group) { return prefix_table(app, "Preview", group, line.rate) }
+  if app.search.choice() is some(group) { return prefix_table(app, "Preview", group, line) }
 
   match app.sheet.status(line.destination) {
-    :mapped(group) => prefix_table(app, "Mapped", group, line.rate)
-    :refused(group, _) => prefix_table(app, "Refused", group, line.rate)
+    :mapped(group) => prefix_table(app, "Mapped", group, line)
+    :refused(group, _) => prefix_table(app, "Refused", group, line)
     :unmapped | :group_missing(_) => ui.panel("Prefixes", width: :fill, height: :fill, () => {
       ui.text("This name has no group yet.", style: muted)
     })
   }
 }
 
-// The partner's rate, beside each of a group's prefixes and its period.
-fn prefix_table(app: App, heading: Str, group: Str, rate: Rate) {
+// Each of a group's prefixes and its period, beside the line's rate if they share a day.
+fn prefix_table(app: App, heading: Str, group: Str, line: Line) {
   entries = app.sheet.inputs.groups.get(group) else panic("the group was found by its name")
   width = prefix_column_width(entries)
   titled_panel(heading, group, () => {
     prefix_row("Prefix", width, "Start", "End (excl.)", "Rate", Style { bold: true })
     ui.scroll_list("prefixes", entries.size, takes_focus: false, row => {
-      Entry { prefix, period } = entries[row]
-      prefix_row(prefix, width, "{period.start}", "{period.end}", rate_text(rate), plain)
+      Entry { prefix, period: dates } = entries[row]
+      rate = if period.overlap(dates, line.span()) { rate_text(line.rate) } else { "not billed" }
+      prefix_row(prefix, width, "{dates.start}", "{dates.end}", rate, plain)
     })
 
     if ui.has_changed("group", group) { ui.scroll_to("prefixes", 0) }

@@ -1,6 +1,7 @@
 // A Session runs the view with no terminal.
 import system { FakeDisk }
-import ./samples { invoice_csv, sheet_for, table_of }
+import ./invoice { Rate }
+import ./samples { changing_groups_csv, dated_header, invoice_csv, sheet_for, table_of }
 import ./table_file
 import ./worksheet { Worksheet }
 
@@ -25,6 +26,10 @@ fn Picker.new(saved: [(Text, Text)] = [], size: (Int, Int) = (80, 24)) -> Picker
 
 fn Picker.of(take sheet: Worksheet) -> Picker {
   Picker { app: App.new(sheet), session: ui.Session.new((80, 24)) }
+}
+
+fn Picker.dated(rows: [Str], saved: [(Text, Text)] = []) -> Picker {
+  Picker.of(sheet_for(dated_header + rows.join("\n"), saved, changing_groups_csv))
 }
 
 fn Picker.draw(edit self, keys: Str) -> Text {
@@ -78,6 +83,24 @@ test "a mapped name shows its rate beside its group's prefixes and periods" {
   expect screen.contains("Mapped: France Fixed")
   expect screen.contains("331 2026-01-01 2028-01-01 0.004")
   expect screen.contains("332 2026-06-01 2027-06-01 0.004")
+}
+
+test "the invoice has columns for dates only if a line is dated" {
+  var dated = Picker.dated(["A,1,,", "B,2,2027-01-01,9999-12-31"])
+  var undated = Picker.dated(["A,1,,"])
+  screen = dated.press("")
+  expect screen.contains("Destination Rate Start End (excl.) Group")
+  expect screen.contains("A 1 (unmapped)")
+    and screen.contains("B 2 2027-01-01 9999-12-31 (unmapped)")
+  expect undated.press("").contains("Destination Rate Group")
+}
+
+test "a prefix that shares no day with the selected line isn't billed" {
+  var picker = Picker.dated(["Peru,0.0085,2027-01-10,2027-01-25"])
+  screen = picker.press(each("lima", "lima\r"))
+  expect screen.contains("511 2026-01-01 2027-01-10 not billed")
+  expect screen.contains("5112 2027-01-10 2027-01-20 0.0085")
+  expect screen.contains("519 2027-01-25 2028-01-01 not billed")
 }
 
 test "Page Down scrolls the prefixes, and stays on the name" {
@@ -200,18 +223,24 @@ test "at 80 columns, a rate has all its places, and groups that end differently 
 
 type Length = Int where 1 <= it <= 100
 
-test "at 80 columns, no name, prefix or rate is cut short" (
+test "at 80 columns, no name, prefix, rate or date is cut short" (
   name_length: Length,
   group_length: Length,
   prefix_length: Length,
   rate: Rate,
   has_spaces: Bool,
+  is_dated: Bool,
 ) {
   filler = (if has_spaces { "Mobile " } else { "Mobile" }).repeat(20)
   name = "N{filler[..name_length - 1]}."
   group = "G{filler[..group_length - 1]}."
   digits = "1234567890".repeat(10)[..prefix_length]
-  invoice_text = "destination,rate\n{name},{rate}\n"
+  invoice_text = if is_dated {
+    "{dated_header}{name},{rate},2027-01-02,2027-01-31\n"
+  } else {
+    "destination,rate\n{name},{rate}\n"
+  }
+
   groups_text = "group,prefix,start,end\n{group},{digits},2027-01-01,2027-02-01\n"
   var picker = Picker.of(sheet_for(invoice_text, [], groups_text))
 
@@ -227,7 +256,9 @@ test "at 80 columns, no name, prefix or rate is cut short" (
   rate_column = header.find('R') else panic("the header has Rate")
   group_column = header.find('G') else panic("the header has Group")
   expect shows(screen, 0, rate_column, name) and shows(screen, group_column, 80, group)
-  expect shows(screen, rate_column, group_column, rate_text(rate))
+  start_column = header.find('S') else group_column
+  expect shows(screen, rate_column, start_column, rate_text(rate))
+  expect shows(screen, start_column, group_column, "2027-01-02 2027-01-31") == is_dated
 }
 
 test "Page Down reaches every prefix, even where their rows wrap" {
