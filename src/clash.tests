@@ -1,18 +1,17 @@
-import time { Date }
-import ./invoice { Name, Rate }
+import ./invoice { Name }
 import ./prefix { Prefix }
+import ./samples { january }
 
-fn january(day: Int) -> Date { Date.of(2027, 1, day) else panic("that's a date") }
-
-fn charge(destination: Name, rate: Rate, digits: Prefix, start: Int, end: Int) -> Charge {
-  Charge {
-    line: Line { destination, rate },
-    entry: Entry { prefix: digits, period: Period { start: january(start), end: january(end) } },
+// An undated line, on a group that has one entry.
+fn billing(destination: Name, rate: Rate, digits: Prefix, start: Int, end: Int) -> Billing {
+  Billing {
+    entries: [Entry { prefix: digits, period: january(start, end) }],
+    schedule: Schedule.new([Line { destination, rate }]),
   }
 }
 
 test "each side of a clash is told both prefixes and the shared dates" {
-  clashes = find_all([charge("UK", 0.01, "44", 1, 20), charge("UK Mob", 0.025, "447", 10, 31)])
+  clashes = find_all([billing("UK", 0.01, "44", 1, 20), billing("UK Mob", 0.025, "447", 10, 31)])
   expect clashes["UK"].explanation()
     == "Prefixes 44 and 447 overlap from 2027-01-10 until 2027-01-20 (not included)."
       + ` 44 is 0.01 under "UK", but 447 is 0.025 under "UK Mob".`
@@ -21,11 +20,11 @@ test "each side of a clash is told both prefixes and the shared dates" {
 
 test "it takes overlapping prefixes, overlapping periods and different rates" {
   other = each(
-    charge("same rate", 0.010, "447", 1, 20),
-    charge("other prefix", 0.02, "45", 1, 20),
-    charge("next period", 0.02, "447", 20, 31),
+    billing("same rate", 0.010, "447", 1, 20),
+    billing("other prefix", 0.02, "45", 1, 20),
+    billing("next period", 0.02, "447", 20, 31),
   )
-  expect find_all([charge("UK", 0.01, "44", 1, 20), other]).is_empty()
+  expect find_all([billing("UK", 0.01, "44", 1, 20), other]).is_empty()
 }
 
 // There are few choices of each part, so that charges often meet.
@@ -39,8 +38,8 @@ fn Drawn.prices(self, number: Str, day: Int) -> Bool {
 }
 
 test "a name clashes exactly when some call of its would have two rates" (drawn: List<Drawn>) {
-  charges = drawn.map(
-    one => charge(
+  billings = drawn.map(
+    one => billing(
       "{one.name}",
       Rate.units(one.rate),
       one.prefix(),
@@ -59,5 +58,48 @@ test "a name clashes exactly when some call of its would have two rates" (drawn:
     }
   }
 
-  expect Set.of(find_all(charges).keys()) == expected
+  expect Set.of(find_all(billings).keys()) == expected
+}
+
+// A line's dates are given as an entry's are, or it's undated.
+data DrawnLine { name: u8, rate: Small, start: Small, days: Small, is_dated: Bool }
+
+fn DrawnLine.counts_on(self, day: Int) -> Bool { not @is_dated or @start <= day <= @start + @days }
+
+fn days_from(start: Small, days: Small) -> Period { january(start + 1, start + days + 2) }
+
+// Lists are short, or nearly every name would clash. Only an entry's prefix and period are used.
+data DrawnGroup { entries: List<Drawn>, lines: List<DrawnLine> }
+  where entries.size <= 3 and lines.size <= 4
+
+fn DrawnGroup.billing(self) -> Billing {
+  Billing {
+    entries: @entries.map(one => Entry {
+      prefix: one.prefix(),
+      period: days_from(one.start, one.days),
+    }),
+    schedule: Schedule.new(@lines.map(one => Line {
+      destination: "{one.name}",
+      rate: Rate.units(one.rate),
+      dates: if one.is_dated { days_from(one.start, one.days) } else { none },
+    })),
+  }
+}
+
+test "with dated lines, a name clashes exactly when a call that it's billed for has two rates" (
+  drawn: List<DrawnGroup>,
+) {
+  var expected = Set<Text>()
+  for number in 0..8 {
+    for day in 0..5 {
+      billed = drawn
+        .filter(group => group.entries.any(one => one.prices(number.to_radix(2, 3), day)))
+        .flat_map(group => group.lines.filter(one => one.counts_on(day)))
+      if billed.any(one => one.rate != billed[0].rate) {
+        for one in billed { _ = expected.add("{one.name}") }
+      }
+    }
+  }
+
+  expect Set.of(find_all(drawn.map(group => group.billing())).keys()) == expected
 }

@@ -13,6 +13,10 @@ pub type Name = Text where not it.is_empty()
 // An undated line's rate counts on every day.
 pub data Line { destination: Name, rate: Rate, dates: Period? = none }
 
+pub spec fn Line.counts_on(self, day: Date) -> Bool {
+  @dates is not some(dates) or dates.covers(day)
+}
+
 // The days on which the line's rate counts.
 pub fn Line.span(self) -> Period { @dates else period.all_time }
 

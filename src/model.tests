@@ -37,15 +37,32 @@ const dates: List<Text> = ["2026-12-31", "2027-01-01", "2027-02-28", "2028-02-29
 // A period is given by positions in `dates`.
 type Day = Int where 0 <= it <= 4
 data Range { digits: Digits, start: Day, end: Day } where start < end
-data Line { name: Name, price: Price }
+data Span { start: Day, end: Day } where start < end
+data Line { name: Name, price: Price, span: Span? }
 data Bill { line: Line, range: Range }
 
 type Groups = [[Range; 2]; 3]
 type Invoice = List<Line> where 1 <= it.size <= 5
 type Mappings = Map<Name, Group>
 
+const all_days = [0, 1, 2, 3]
+
+fn Line.dates(self, separator: Str) -> Text {
+  span = @span else return separator
+  "{dates[span.start]}{separator}{dates[span.end]}"
+}
+
+fn Bill.applies_on(self, day: Int) -> Bool {
+  @range.start <= day < @range.end
+    and (@line.span is not some(span) or span.start <= day < span.end)
+}
+
 fn Bill.covers(self, number: Str, day: Int) -> Bool {
-  number.starts_with(@range.digits.text) and @range.start <= day < @range.end
+  number.starts_with(@range.digits.text) and @applies_on(day)
+}
+
+fn Bill.shown_rate(self) -> Str {
+  if all_days.any(day => @applies_on(day)) { @line.price.text } else { "not billed" }
 }
 
 fn Bill.words(self) -> Text {
@@ -66,7 +83,7 @@ fn Desk.refusals(self, name: Name) -> List<Text> {
 
   for ours in bills.filter(bill => bill.line.name == name) {
     for theirs in bills.filter(bill => bill.line.price != ours.line.price) {
-      days = [0, 1, 2, 3].filter(
+      days = all_days.filter(
         day => numbers.any(number => ours.covers(number, day) and theirs.covers(number, day))
       )
       if days.is_empty() { continue }
@@ -150,8 +167,11 @@ fn Run.press(edit self, keys: Str) -> Screen {
 type Analyst { desk: Desk, run: Run, screen: Screen }
 
 fn Analyst.new(groups: Groups, invoice: Invoice, mappings: Mappings) -> Analyst {
-  var invoice_text = "destination,rate\n", groups_text = "group,prefix,start,end\n"
-  for line in invoice { invoice_text.add("{line.name},{line.price.text}\n") }
+  var invoice_text = "destination,rate,start,end\n", groups_text = "group,prefix,start,end\n"
+  for line in invoice {
+    invoice_text.add("{line.name},{line.price.text},{line.dates(",")}\n")
+  }
+
   for group in known_groups {
     for range in groups[Int(group)] {
       groups_text.add("{group},{range.digits.text},{dates[range.start]},{dates[range.end]}\n")
@@ -176,13 +196,15 @@ fn Analyst.check_screen(self) {
   names = @desk.names()
   mapped = names.count(name => @desk.is_mapped(name))
   expect @screen.title.contains(" {mapped} of {names.size} mapped")
-  expect @screen.rows
-    == @desk.lines.map(line => "{line.name} {line.price.text} {@desk.status(line.name)}")
+  expect @screen.rows == @desk.lines.map(
+    line => squeezed("{line.name} {line.price.text} {line.dates(" ")} {@desk.status(line.name)}")
+  )
 
-  Line { name, price } = @line()
+  name = @line().name
   if (@screen.selected_group else @desk.mappings.get(name)) is some(group) and group != :gone {
     expect @screen.prefixes[1..] == @desk.groups[Int(group)].map(
-      range => "{range.digits.text} {dates[range.start]} {dates[range.end]} {price.text}"
+      range => "{range.digits.text} {dates[range.start]} {dates[range.end]}"
+        + " {Bill { line: @line(), range }.shown_rate()}"
     )
   } else {
     expect @screen.prefixes == ["This name has no group yet."]

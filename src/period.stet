@@ -31,3 +31,8 @@ pub fn shared(a: Period, b: Period) -> Period {
     end: if a.end < b.end { a.end } else { b.end },
   }
 }
+
+// Returns the days that are in both, if there are any.
+pub fn common(a: Period, b: Period) -> Period? {
+  if overlap(a, b) { shared(a, b) } else { none }
+}

@@ -156,6 +156,71 @@ test "a refusal names both prefixes and the shared dates, and another match can 
   expect picker.press("{down}\r").contains("Saved. Every name is mapped.")
 }
 
+const early_mobile = "UK Mob,0.012,2027-01-01,2027-01-15"
+const late_mobile = "UK Mob,0.011,2027-01-15,2027-02-01"
+const mobile: (Text, Text) = ("UK Mob", "Mobile")
+
+test "a name whose rate changes is mapped once, and each line shows its own rate" {
+  var picker = Picker.dated([early_mobile, late_mobile, "Peru,0.0085,2027-01-01,2027-01-20"])
+  expect picker.press("").contains("Invoice: 0 of 2 mapped")
+  expect picker.go("\t") == "Peru" and picker.row(shift_tab) == 0
+  screen = picker.press("mobile\r")
+  expect screen.contains("Saved.") and screen.contains("Invoice: 1 of 2 mapped")
+  expect screen.contains("447 2026-01-01 2028-01-01 0.012")
+  expect picker.press(down).contains("447 2026-01-01 2028-01-01 0.011")
+}
+
+test "a refusal has just the days that are common to both lines and both periods" {
+  early_o2 = "UK O2,0.011,2027-01-15,2027-01-20"
+  var picker = Picker.dated(
+    [early_mobile, late_mobile, early_o2, "UK O2,0.0145,2027-01-20,2027-03-01"],
+    [mobile],
+  )
+  expect picker.press("o2\r").contains(
+    "Refused. Prefixes 447802 and 447 overlap from 2027-01-20 until 2027-02-01 (not included)."
+      + ` 447802 is 0.0145 under "UK O2", but 447 is 0.011 under "UK Mob".`
+  )
+
+  picker = Picker.dated(
+    [early_mobile, late_mobile, early_o2, "UK O2,0.0145,2027-02-01,2027-03-01"],
+    [mobile],
+  )
+  screen = picker.press("o2\r")
+  expect screen.contains("Saved. Every name is mapped.") and not screen.contains("gap")
+}
+
+test "a name clashes with itself if two of its rates share a day" {
+  var picker = Picker.dated(["UK Mob,0.012,2027-01-01,2027-01-16", late_mobile])
+  expect picker.press("mobile\r").contains(
+    "Refused. Prefixes 447 and 447 overlap from 2027-01-15 until 2027-01-16 (not included)."
+      + ` 447 is 0.012 under "UK Mob", but 447 is 0.011 under "UK Mob".`
+  )
+}
+
+test "an undated line's rate counts on every day" {
+  var picker = Picker.dated(["UK Mob,0.012,,", "UK O2,0.0145,2027-01-01,2027-02-01"], [mobile])
+  expect picker.press("o2\r")
+    .contains("Refused. Prefixes 447802 and 447 overlap from 2027-01-15 until 2027-02-01")
+}
+
+test "saved mappings are judged by this invoice's dates" {
+  saved = [mobile, ("UK O2", "O2")]
+  month = "UK Mob,0.012,2027-01-01,2027-02-01"
+  var picker = Picker.dated([month, "UK O2,0.0145,2027-02-01,2027-03-01"], saved)
+  expect picker.press("").contains("Invoice: 2 of 2 mapped ─")
+
+  (invoice_text, end) = each(
+    ("{dated_header}{month}\nUK O2,0.0145,2027-01-01,2027-03-01", "2027-02-01"),
+    ("destination,rate\nUK Mob,0.012\nUK O2,0.0145", "2028-01-01"),
+  )
+  picker = Picker.of(sheet_for(invoice_text, saved, changing_groups_csv))
+  for screen in [picker.press(""), picker.press(down)] {
+    expect screen.contains("Invoice: 0 of 2 mapped ─") and not screen.contains("gap")
+    expect screen.contains("(refused) Mobile") and screen.contains("(refused) O2")
+    expect screen.contains("overlap from 2027-01-15 until {end}")
+  }
+}
+
 test "Enter maps nothing unless a group is chosen" {
   var picker = Picker.new()
   expect picker.press(each("\r\r\r\r", "zz\r")).contains("0 of 3 mapped")

@@ -1,10 +1,9 @@
 // An invoice and its mappings. This module decides which mappings are refused.
-part sampling
-
-import ./clash { Charge, Clash, conflict }
+import ./clash { Billing, Charge, Clash, conflict, is_made }
 import ./groups { Entry, Groups }
 import ./invoice { Line }
 import ./mapping_table { Table }
+import ./schedule { Schedule }
 
 // These stay the same while the program runs.
 pub data Inputs { lines: List<Line>, groups: Groups }
@@ -16,6 +15,31 @@ spec fn Inputs.offers(self, charge: Charge, group: Str) -> Bool {
 
 spec fn Inputs.charges(self, table: Table, charge: Charge) -> Bool {
   table.mappings.get(charge.line.destination) is some(group) and @offers(charge, group)
+}
+
+// A name that isn't on this invoice has no rate, so its mapping makes no charges.
+fn list_billings(inputs: Inputs, table: Table) -> List<Billing> {
+  claim every charge: Charge { is_made(charge, result) == inputs.charges(table, charge) }
+
+  // The prefixes to search grow with the groups' file, and not with the invoice.
+  claim result.sum(billing => billing.entries.size)
+    <= inputs.groups.values().sum(entries => entries.size)
+
+  var mapped = Map<Text, List<Line>>()
+  for line in inputs.lines {
+    if table.mappings.get(line.destination) is some(group) {
+      mapped.get_or_insert(group, []).push(line)
+    }
+  }
+
+  var billings = List<Billing>()
+  for group, entries in inputs.groups {
+    if mapped.get(group) is some(lines) {
+      billings.push(Billing { entries, schedule: Schedule.new(lines) })
+    }
+  }
+
+  billings
 }
 
 // `clashes` is empty unless the table came with mappings that don't suit this invoice's rates.
@@ -81,7 +105,7 @@ pub type Status =
 pub fn Worksheet.new(inputs: Frozen<Inputs>, take table: Table) -> Worksheet {
   claim identical(result.inputs, inputs) and identical(result.table, old table)
 
-  clashes = find_clashes(inputs.value, table)
+  clashes = clash.find_all(list_billings(inputs.value, table))
   Worksheet { inputs, table, clashes }
 }
 
