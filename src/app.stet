@@ -57,7 +57,7 @@ pub fn App.lines(self) -> [Line] { @sheet.inputs.lines }
 pub fn App.line(self) -> read Line { @lines()[@selected_line] }
 
 // A saved mapping that can't be used with this invoice doesn't count.
-pub fn App.is_mapped(self, line: Line) -> Bool { @sheet.status(line.destination) is :mapped(_) }
+pub fn App.is_mapped(self, line: Line) -> Bool { @sheet.status(line.destination) is :mapped(_, _) }
 
 pub fn App.name_count(self) -> Size { @first_lines.size }
 
@@ -108,7 +108,7 @@ pub fn App.accept(edit self, table_path: Path) {
 
   // Once it's saved, the selected name is shown as mapped to that group.
   claim if (old self).search.choice() is some(group) and @outcome == :saved {
-    @sheet.status(@line().destination) == :mapped(group)
+    @sheet.status(@line().destination) is :mapped(shown, _) and shown == group
   }
 
   group = @search.choice() else return
@@ -145,7 +145,7 @@ fn App.save_change(edit self, table_path: Path, change: Change) {
   }
 
   claim if @outcome == :saved and change.group is some(group) and @sheet.inputs.groups.has(group) {
-    @sheet.status(change.name) == :mapped(group)
+    @sheet.status(change.name) is :mapped(shown, _) and shown == group
   }
 
   // It's shown as refused exactly when it was, with the clash that was found.

@@ -76,7 +76,7 @@ fn invoice_cell(app: App, line: Line, column: Column) {
 fn status_cell(status: Status) {
   match status {
     :unmapped => ui.label("(unmapped)", style: muted)
-    :mapped(group) => ui.text(group, style: good)
+    :mapped(group, _) => ui.text(group, style: good)
     :refused(group, _) => ui.text("(refused) {group}", style: bad)
     :group_missing(group) => ui.text("(missing) {group}", style: bad)
   }
@@ -122,7 +122,7 @@ fn prefixes_panel(app: App) {
   if app.search.choice() is some(group) { return prefix_table(app, "Preview", group, line) }
 
   match app.sheet.status(line.destination) {
-    :mapped(group) => prefix_table(app, "Mapped", group, line)
+    :mapped(group, _) => prefix_table(app, "Mapped", group, line)
     :refused(group, _) => prefix_table(app, "Refused", group, line)
     :unmapped | :group_missing(_) => ui.panel("Prefixes", width: :fill, height: :fill, () => {
       ui.text("This name has no group yet.", style: muted)
@@ -198,7 +198,7 @@ fn status_message(app: App) {
   match app.sheet.status(app.line().destination) {
     :refused(_, clash) => ui.text("The saved mapping is refused. {clash.explanation()}", style: bad)
     :group_missing(group) => ui.text("The saved group, \"{group}\", no longer exists.", style: bad)
-    :unmapped | :mapped(_) => ui.text(next_step(app), style: muted)
+    :unmapped | :mapped(_, _) => ui.text(next_step(app), style: muted)
   }
 }
 

@@ -1,8 +1,13 @@
-// An invoice and its mappings. This module decides which mappings are refused.
+// An invoice and its mappings. This module decides which mappings are refused, and which have gaps.
+part gaps
+
+import time { Date }
 import ./clash { Billing, Charge, Clash, conflict, is_made }
+import ./days { Days }
 import ./groups { Entry, Groups }
 import ./invoice { Line }
 import ./mapping_table { Table }
+import ./period { Period }
 import ./schedule { Schedule }
 
 // These stay the same while the program runs.
@@ -47,7 +52,10 @@ pub type Worksheet {
   pub readonly inputs: Frozen<Inputs>,
   pub readonly table: Table,
   clashes: Map<Text, Clash>,
+  gaps: Map<Text, Period>,
 }
+  claim are_gaps_of(@gaps, @inputs.value, @table)
+
   // The clashes are always up to date, with none missed and none made up.
   claim every a: Charge, b: Charge {
     if @inputs.charges(@table, a) and @inputs.charges(@table, b) and conflict(a, b) {
@@ -98,7 +106,7 @@ spec fn Worksheet.differs_only_in(self, before: Worksheet, name: Str) -> Bool {
 
 pub type Status =
   | unmapped
-  | mapped(group: Text)
+  | mapped(group: Text, gap: Period?)   // with its first gap, if it has any
   | refused(group: Text, clash: Clash)  // a saved mapping that clashes at this invoice's rates
   | group_missing(group: Text)          // a saved mapping whose group no longer exists
 
@@ -106,7 +114,8 @@ pub fn Worksheet.new(inputs: Frozen<Inputs>, take table: Table) -> Worksheet {
   claim identical(result.inputs, inputs) and identical(result.table, old table)
 
   clashes = clash.find_all(list_billings(inputs.value, table))
-  Worksheet { inputs, table, clashes }
+  gaps = find_gaps(inputs.value, table)
+  Worksheet { inputs, table, clashes, gaps }
 }
 
 pub fn Worksheet.status(self, name: Str) -> Status {
@@ -114,7 +123,7 @@ pub fn Worksheet.status(self, name: Str) -> Status {
   claim match result {
     :unmapped => not @table.mappings.has(name)
     :group_missing(group) => @table.mappings.get(name) == group and not @inputs.groups.has(group)
-    :mapped(group) => @has_known_group(name, group) and not @has_conflict(name)
+    :mapped(group, _) => @has_known_group(name, group) and not @has_conflict(name)
     :refused(group, _) => @has_known_group(name, group) and @has_conflict(name)
   }
 
@@ -123,9 +132,13 @@ pub fn Worksheet.status(self, name: Str) -> Status {
     found.ours.line.destination == name and @charges(found.ours) and @charges(found.theirs)
   }
 
+  // A mapped name has a gap exactly when it's billed for a day on which its group has no prefix.
+  claim if result is :mapped(group, gap) { @inputs.is_first_gap(name, group, gap) }
+
   group = @table.mappings.get(name) else return :unmapped
   if not @inputs.groups.has(group) { return :group_missing(group) }
-  if @clashes.get(name) is some(found) { :refused(group, found) } else { :mapped(group) }
+  if @clashes.get(name) is some(found) { return :refused(group, found) }
+  :mapped(group, @gaps.get(name))
 }
 
 // Maps a name to a group, in place of any that it had, or fails with the clash that forbids it.

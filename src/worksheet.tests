@@ -1,4 +1,4 @@
-import ./samples { invoice_csv, sheet_for, table_of }
+import ./samples { changing_groups_csv, dated_header, invoice_csv, january, sheet_for, table_of }
 
 const mobile = "United Kingdom Mobile"
 const o2 = "United Kingdom O2"
@@ -11,14 +11,14 @@ test "a mapping that clashes is refused in either order, and changes nothing" {
   sheet.map(first.0, first.1)
   expect sheet.map(second.0, second.1) fails Clash { .. }
   expect sheet.table == table_of([(first.0, first.1)])
-  expect sheet.status(first.0) == :mapped(first.1) and sheet.status(second.0) == :unmapped
+  expect sheet.status(first.0) == :mapped(first.1, none) and sheet.status(second.0) == :unmapped
 }
 
 test "a refusal leaves the name's earlier mapping" {
   var sheet = sheet_for(invoice_csv, [("UK Mob", mobile)])
   sheet.map("UK Mob O2", later_o2)
   expect sheet.map("UK Mob O2", o2) fails Clash { .. }
-  expect sheet.status("UK Mob O2") == :mapped(later_o2)
+  expect sheet.status("UK Mob O2") == :mapped(later_o2, none)
 }
 
 test "names can share a group only if they share a rate" {
@@ -46,9 +46,33 @@ test "saved mappings that now clash are both refused, until either is changed" {
   // They don't hold up the rest of the invoice.
   sheet.map("FR Fix", "France Fixed")
   if each(true, false) { sheet.unmap("UK Mob O2") } else { sheet.map("UK Mob O2", later_o2) }
-  expect sheet.status("UK Mob") == :mapped(mobile)
+  expect sheet.status("UK Mob") == :mapped(mobile, none)
 }
 
 test "a saved mapping can outlive its group" {
   expect sheet_for(invoice_csv, [("UK Mob", "Gone")]).status("UK Mob") == :group_missing("Gone")
+}
+
+fn status_in_lima(rows: [Str]) -> Status {
+  var sheet = sheet_for(dated_header + rows.join("\n"), [], changing_groups_csv)
+  sheet.map("Peru", "Lima")
+  sheet.status("Peru")
+}
+
+test "a gap is the earliest run of billed days with no prefix, even across lines" {
+  (early, late) = ("Peru,1,2027-01-01,2027-01-22", "Peru,2,2027-01-22,2029-01-01")
+  expect status_in_lima([late, early]) == :mapped("Lima", january(20, 25))
+  expect status_in_lima([late]) == :mapped("Lima", january(22, 25))
+  expect status_in_lima([early, "Peru,1,2027-01-23,2027-02-01"]) == :mapped("Lima", january(20, 22))
+}
+
+test "undated lines, and other names' lines, make no gap and lengthen none" {
+  expect status_in_lima(["Peru,1,,", "Chile,1,2027-01-01,2027-02-01"]) == :mapped("Lima", none)
+  expect status_in_lima(["Peru,1,,", "Peru,1,2027-01-21,2027-01-22"])
+    == :mapped("Lima", january(21, 22))
+}
+
+test "rates may differ on days when the group has no prefix, which shows as a gap" {
+  expect status_in_lima(["Peru,1,2027-01-01,2027-01-25", "Peru,2,2027-01-20,2027-02-01"])
+    == :mapped("Lima", january(20, 25))
 }
