@@ -40,7 +40,7 @@ fn find_first_lines(lines: [Line]) -> List<Size> {
   positions.values()
 }
 
-// Starts at the first unmapped name. The invoice has to have a line.
+// Starts at the first name that's unmapped or has a gap. The invoice has to have a line.
 pub fn App.new(take sheet: Worksheet) -> App {
   var app = App {
     search: Search.new(sheet.inputs.groups.keys()),
@@ -48,7 +48,7 @@ pub fn App.new(take sheet: Worksheet) -> App {
     sheet: Frozen.of(sheet),
   }
 
-  if app.is_mapped(app.line()) { app.step_to_unmapped(:forward) }
+  if not app.needs_attention(app.line()) { app.step_to_unmapped(:forward) }
   app
 }
 
@@ -59,9 +59,17 @@ pub fn App.line(self) -> read Line { @lines()[@selected_line] }
 // A saved mapping that can't be used with this invoice doesn't count.
 pub fn App.is_mapped(self, line: Line) -> Bool { @sheet.status(line.destination) is :mapped(_, _) }
 
+pub fn App.has_gap(self, line: Line) -> Bool {
+  @sheet.status(line.destination) is :mapped(_, some(_))
+}
+
+fn App.needs_attention(self, line: Line) -> Bool { not @is_mapped(line) or @has_gap(line) }
+
 pub fn App.name_count(self) -> Size { @first_lines.size }
 
 pub fn App.mapped_count(self) -> Size { @first_lines.value.count(row => @is_mapped(@lines()[row])) }
+
+pub fn App.gap_count(self) -> Size { @first_lines.value.count(row => @has_gap(@lines()[row])) }
 
 pub fn App.set_typed(edit self, typed: Str) {
   @search.set_typed(typed)
@@ -80,14 +88,14 @@ pub fn App.select_line(edit self, row: Size) {
 }
 
 // Goes to another name's first line, round the end of the invoice if need be. It stays where it is
-// if no other name is unmapped.
+// if no other name is unmapped or has a gap.
 pub fn App.step_to_unmapped(edit self, direction: Direction) {
   current = @first_lines.value.find_where(row => @lines()[row].destination == @line().destination)
     else panic("every name has a first line")
   count = @name_count()
   for distance in 1..count {
     row = @first_lines.value[(current + distance * direction.step).floor_mod(count)]
-    if not @is_mapped(@lines()[row]) { return @select_line(row) }
+    if @needs_attention(@lines()[row]) { return @select_line(row) }
   }
 }
 

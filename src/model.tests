@@ -98,13 +98,30 @@ fn Desk.refusals(self, name: Name) -> List<Text> {
   refusals
 }
 
+// Returns the first run of days on which a dated line bills the name, and the group has no prefix.
+fn Desk.gap(self, name: Name, group: Group) -> Span? {
+  bare_days = all_days.filter(
+    day => @lines.any(
+      line => line.name == name and line.span is some(span) and span.start <= day < span.end
+    ) and not @groups[Int(group)].any(range => range.start <= day < range.end)
+  )
+  start = try bare_days.first()
+  var end = start
+  while bare_days.has(end) { end += 1 }
+  Span { start, end }
+}
+
 fn Desk.status(self, name: Name) -> Text {
   group = @mappings.get(name) else return "(unmapped)"
   if group == :gone { return "(missing) gone" }
-  if @refusals(name).is_empty() { "{group}" } else { "(refused) {group}" }
+  if not @refusals(name).is_empty() { return "(refused) {group}" }
+  if @gap(name, group) is none { "{group}" } else { "(gap) {group}" }
 }
 
-fn Desk.is_mapped(self, name: Name) -> Bool { not @status(name).starts_with("(") }
+fn Desk.has_gap(self, name: Name) -> Bool { @status(name).starts_with("(gap)") }
+
+// Whether it's mapped, with no gap.
+fn Desk.is_done(self, name: Name) -> Bool { not @status(name).starts_with("(") }
 
 // In the order of their first lines.
 fn Desk.names(self) -> List<Name> { Set.of(@lines.map(line => line.name)).keys() }
@@ -116,7 +133,7 @@ fn Desk.next_unmapped(self, row: Size, step: Int) -> Size {
   at = names.find(@lines[row].name) else panic("it's on the invoice")
   var others = copy names[at + 1..]
   others.extend(names[..at])
-  next = others.first_where(name => not @is_mapped(name)) else return row
+  next = others.first_where(name => not @is_done(name)) else return row
   @lines.find_where(line => line.name == next) else panic("it's on the invoice")
 }
 
@@ -183,8 +200,7 @@ fn Analyst.new(groups: Groups, invoice: Invoice, mappings: Mappings) -> Analyst 
   var run = Run { app: App.new(sheet), session: ui.Session.new((80, 24)) }
   screen = run.press("")
   desk = Desk { groups, lines: Set.of(invoice).keys(), mappings }
-  expect screen.selected_row
-    == (desk.lines.find_where(line => not desk.is_mapped(line.name)) else 0)
+  expect screen.selected_row == (desk.lines.find_where(line => not desk.is_done(line.name)) else 0)
   Analyst { desk, run, screen }
 }
 
@@ -194,8 +210,10 @@ fn Analyst.line(self) -> Line { @desk.lines[@screen.selected_row] }
 
 fn Analyst.check_screen(self) {
   names = @desk.names()
-  mapped = names.count(name => @desk.is_mapped(name))
-  expect @screen.title.contains(" {mapped} of {names.size} mapped")
+  gaps = names.count(name => @desk.has_gap(name))
+  mapped = names.count(name => @desk.is_done(name)) + gaps
+  gap_words = if gaps > 0 { ", {gaps} with a gap" } else { "" }
+  expect @screen.title.contains(" {mapped} of {names.size} mapped{gap_words} ")
   expect @screen.rows == @desk.lines.map(
     line => squeezed("{line.name} {line.price.text} {line.dates(" ")} {@desk.status(line.name)}")
   )
@@ -212,6 +230,17 @@ fn Analyst.check_screen(self) {
 
   if @screen.message.strip_prefix("The saved mapping is refused. ") is some(refusal) {
     expect @desk.refusals(name).has(refusal)
+  }
+
+  if @desk.has_gap(name) and not @screen.is_searching {
+    group = @desk.mappings[name]
+    gap = @desk.gap(name, group) else panic("it has one")
+    expect @screen.message.ends_with(
+      "\"{name}\" is billed from {dates[gap.start]} until {dates[gap.end]} (not included),"
+        + " when \"{group}\" has no prefix."
+    )
+  } else {
+    expect not @screen.message.contains("has no prefix")
   }
 
   if @screen.message.starts_with("Enter maps") {

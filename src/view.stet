@@ -13,6 +13,7 @@ import ./worksheet { Status }
 const plain = Style {}
 const muted = Style { dim: true }
 const good = Style { color: :green }
+const warning = Style { color: :yellow }
 const bad = Style { color: :red, bold: true }
 
 // The columns that a panel's corners, and the spaces around its title, take up.
@@ -50,7 +51,7 @@ pub fn show(edit app: App, table_path: Path) {
 fn invoice_panel(edit app: App) {
   has_dates = app.lines().any(line => line.dates is not none)
   columns: [Column] = if has_dates { Column.all } else { undated_columns }
-  ui.panel("Invoice: {app.mapped_count()} of {app.name_count()} mapped", () => {
+  ui.panel(invoice_title(app), () => {
     selected = ui.table_list(
       "invoice",
       columns.map(column => ui.TableColumn { title: column.title, width: column.width }),
@@ -61,6 +62,12 @@ fn invoice_panel(edit app: App) {
     )
     if selected != app.selected_line { app.select_line(selected) }
   })
+}
+
+fn invoice_title(app: App) -> Text {
+  title = "Invoice: {app.mapped_count()} of {app.name_count()} mapped"
+  gaps = app.gap_count()
+  if gaps == 0 { title } else { "{title}, {gaps} with a gap" }
 }
 
 fn invoice_cell(app: App, line: Line, column: Column) {
@@ -76,7 +83,8 @@ fn invoice_cell(app: App, line: Line, column: Column) {
 fn status_cell(status: Status) {
   match status {
     :unmapped => ui.label("(unmapped)", style: muted)
-    :mapped(group, _) => ui.text(group, style: good)
+    :mapped(group, none) => ui.text(group, style: good)
+    :mapped(group, some(_)) => ui.text("(gap) {group}", style: warning)
     :refused(group, _) => ui.text("(refused) {group}", style: bad)
     :group_missing(group) => ui.text("(missing) {group}", style: bad)
   }
@@ -180,6 +188,7 @@ fn message_area(app: App) {
     ui.column(width: :fixed(1), height: :fixed(3), () => {})
     ui.column(width: :fill, () => {
       if app.outcome is some(outcome) { outcome_message(app, outcome) } else { status_message(app) }
+      if not app.search.is_active() { gap_message(app) }
     })
   })
 }
@@ -202,6 +211,16 @@ fn status_message(app: App) {
   }
 }
 
+fn gap_message(app: App) {
+  name = app.line().destination
+  :mapped(group, some(gap)) = app.sheet.status(name) else return
+  ui.text(
+    "\"{name}\" is billed from {gap.start} until {gap.end} (not included),"
+      + " when \"{group}\" has no prefix.",
+    style: warning,
+  )
+}
+
 fn next_step(app: App) -> Text {
   name = app.line().destination
   if app.search.choice() is some(group) { return "Enter maps \"{name}\" to \"{group}\"." }
@@ -210,6 +229,11 @@ fn next_step(app: App) -> Text {
   }
 
   if not app.is_mapped(app.line()) { return "Type part of a group's name, to map \"{name}\"." }
+  if app.has_gap(app.line()) { return "To choose another group, type part of its name." }
+  if app.gap_count() > 0 {
+    return "Enter goes to the next name that's unmapped or has a gap."
+  }
+
   if app.mapped_count() == app.name_count() { return "Every name is mapped." }
   "Enter goes to the next unmapped name."
 }

@@ -221,6 +221,67 @@ test "saved mappings are judged by this invoice's dates" {
   }
 }
 
+const peru_gap =
+  `"Peru" is billed from 2027-01-20 until 2027-01-25 (not included), when "Lima" has no prefix.`
+
+fn picker_with_peru(saved: [(Text, Text)]) -> Picker {
+  Picker.dated(
+    [
+      "UK Mob,0.012,2027-01-01,2027-02-01",
+      "Peru,0.0085,2027-01-01,2027-01-22",
+      "Peru,0.009,2027-01-22,2027-02-01",
+    ],
+    saved,
+  )
+}
+
+test "a group that isn't in force avoids a clash, and is saved with a gap" {
+  var picker = Picker.dated(["UK Mob,0.012,,", "UK O2,0.0145,2027-01-01,2027-01-15"], [mobile])
+  screen = picker.press("o2\r")
+  expect screen.contains("Saved.") and screen.contains("(gap) O2")
+  expect screen.contains(
+    `"UK O2" is billed from 2027-01-01 until 2027-01-15 (not included), when "O2" has no prefix.`
+  )
+  expect table_file.load("table.json") == table_of([mobile, ("UK O2", "O2")])
+}
+
+test "a gap shows on all of its name's lines, and a new run starts there" {
+  var picker = picker_with_peru([])
+  saved = picker.press("mobile\r\rlima\r")
+  expect saved.contains("Invoice: 2 of 2 mapped, 1 with a gap") and saved.contains(peru_gap)
+  expect saved.count("(gap) Lima") == 2
+
+  picker =
+    picker_with_peru(table_file.load("table.json").mappings.map((name, group) => (name, group)))
+  first = picker.press("")
+  expect picker.app.selected_line == 1 and first.contains(peru_gap)
+  expect first.contains("511 2026-01-01 2027-01-10 0.0085")
+  expect first.contains("5112 2027-01-10 2027-01-20 0.0085")
+  expect first.contains("519 2027-01-25 2028-01-01 not billed")
+
+  second = picker.press(down)
+  expect second.contains(peru_gap)
+  expect second.contains("511 2026-01-01 2027-01-10 not billed")
+  expect second.contains("5112 2027-01-10 2027-01-20 not billed")
+  expect second.contains("519 2027-01-25 2028-01-01 0.009")
+  expect picker.row(up + up) == 0 and picker.row(each("\t", "\r", shift_tab)) == 1
+}
+
+test "a gap is still explained after a change that couldn't be saved" {
+  var picker = picker_with_peru([mobile, ("Peru", "Lima")])
+  Fs.free_bytes = 0
+  screen = picker.press(ctrl_x)
+  expect screen.contains("Couldn't save") and screen.contains(peru_gap)
+}
+
+test "a refused mapping shows no gap" {
+  var picker =
+    Picker.dated(["A,1,2027-01-01,2027-02-01", "A,2,2027-01-01,2027-02-01"], [("A", "Lima")])
+  screen = picker.press("")
+  expect screen.contains("(refused) Lima") and not screen.contains("gap")
+  expect not screen.contains("has no prefix")
+}
+
 test "Enter maps nothing unless a group is chosen" {
   var picker = Picker.new()
   expect picker.press(each("\r\r\r\r", "zz\r")).contains("0 of 3 mapped")
