@@ -69,8 +69,6 @@ pub fn App.name_count(self) -> Size { @first_lines.size }
 
 pub fn App.mapped_count(self) -> Size { @first_lines.value.count(row => @is_mapped(@lines()[row])) }
 
-pub fn App.gap_count(self) -> Size { @first_lines.value.count(row => @has_gap(@lines()[row])) }
-
 pub fn App.set_typed(edit self, typed: Str) {
   @search.set_typed(typed)
   @outcome = none

@@ -2,6 +2,7 @@
 part clash_search
 
 import time { Date }
+import ./days { Days }
 import ./groups { Entry }
 import ./invoice { Line, Rate, rate_text }
 import ./period { Period }

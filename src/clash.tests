@@ -2,16 +2,27 @@ import ./invoice { Name }
 import ./prefix { Prefix }
 import ./samples { january }
 
+data Group { entries: List<Entry>, lines: List<Line> }
+
+fn clashes_in(groups: [Group]) -> Map<Text, Clash> {
+  var billings = List<Billing>()
+  for group in groups {
+    billings.push(Billing { entries: group.entries, schedule: Schedule.new(group.lines) })
+  }
+
+  find_all(billings)
+}
+
 // An undated line, on a group that has one entry.
-fn billing(destination: Name, rate: Rate, digits: Prefix, start: Int, end: Int) -> Billing {
-  Billing {
+fn charge(destination: Name, rate: Rate, digits: Prefix, start: Int, end: Int) -> Group {
+  Group {
     entries: [Entry { prefix: digits, period: january(start, end) }],
-    schedule: Schedule.new([Line { destination, rate }]),
+    lines: [Line { destination, rate }],
   }
 }
 
 test "each side of a clash is told both prefixes and the shared dates" {
-  clashes = find_all([billing("UK", 0.01, "44", 1, 20), billing("UK Mob", 0.025, "447", 10, 31)])
+  clashes = clashes_in([charge("UK", 0.01, "44", 1, 20), charge("UK Mob", 0.025, "447", 10, 31)])
   expect clashes["UK"].explanation()
     == "Prefixes 44 and 447 overlap from 2027-01-10 until 2027-01-20 (not included)."
       + ` 44 is 0.01 under "UK", but 447 is 0.025 under "UK Mob".`
@@ -20,11 +31,11 @@ test "each side of a clash is told both prefixes and the shared dates" {
 
 test "it takes overlapping prefixes, overlapping periods and different rates" {
   other = each(
-    billing("same rate", 0.010, "447", 1, 20),
-    billing("other prefix", 0.02, "45", 1, 20),
-    billing("next period", 0.02, "447", 20, 31),
+    charge("same rate", 0.010, "447", 1, 20),
+    charge("other prefix", 0.02, "45", 1, 20),
+    charge("next period", 0.02, "447", 20, 31),
   )
-  expect find_all([billing("UK", 0.01, "44", 1, 20), other]).is_empty()
+  expect clashes_in([charge("UK", 0.01, "44", 1, 20), other]).is_empty()
 }
 
 // There are few choices of each part, so that charges often meet.
@@ -38,8 +49,8 @@ fn Drawn.prices(self, number: Str, day: Int) -> Bool {
 }
 
 test "a name clashes exactly when some call of its would have two rates" (drawn: List<Drawn>) {
-  billings = drawn.map(
-    one => billing(
+  charges = drawn.map(
+    one => charge(
       "{one.name}",
       Rate.units(one.rate),
       one.prefix(),
@@ -58,7 +69,7 @@ test "a name clashes exactly when some call of its would have two rates" (drawn:
     }
   }
 
-  expect Set.of(find_all(billings).keys()) == expected
+  expect Set.of(clashes_in(charges).keys()) == expected
 }
 
 // A line's dates are given as an entry's are, or it's undated.
@@ -72,17 +83,17 @@ fn days_from(start: Small, days: Small) -> Period { january(start + 1, start + d
 data DrawnGroup { entries: List<Drawn>, lines: List<DrawnLine> }
   where entries.size <= 3 and lines.size <= 4
 
-fn DrawnGroup.billing(self) -> Billing {
-  Billing {
+fn DrawnGroup.built(self) -> Group {
+  Group {
     entries: @entries.map(one => Entry {
       prefix: one.prefix(),
       period: days_from(one.start, one.days),
     }),
-    schedule: Schedule.new(@lines.map(one => Line {
+    lines: @lines.map(one => Line {
       destination: "{one.name}",
       rate: Rate.units(one.rate),
       dates: if one.is_dated { days_from(one.start, one.days) } else { none },
-    })),
+    }),
   }
 }
 
@@ -101,5 +112,5 @@ test "with dated lines, a name clashes exactly when a call that it's billed for 
     }
   }
 
-  expect Set.of(find_all(drawn.map(group => group.billing())).keys()) == expected
+  expect Set.of(clashes_in(drawn.map(group => group.built())).keys()) == expected
 }

@@ -6,7 +6,7 @@
 part of clash
 
 // A group's entries, and the lines that are mapped to it.
-pub data Billing { entries: List<Entry>, schedule: Schedule }
+pub data Billing { entries: [Entry], schedule: Schedule }
 
 pub spec fn Billing.makes(self, charge: Charge) -> Bool {
   @entries.has(charge.entry) and @schedule.lines.has(charge.line)
@@ -97,7 +97,6 @@ type Side = longer | shorter
 
 // Returns a clash between our line and one of theirs, at one of the meetings.
 fn first_clash(line: Line, side: Side, theirs: Schedule, meetings: Meetings) -> Clash? {
-  if theirs.rival(line.rate, line.span()) is none { return none }
   for dates, meeting in meetings {
     billed = period.common(line.span(), dates) else continue
     rival = theirs.rival(line.rate, billed) else continue
@@ -114,22 +113,30 @@ fn first_clash(line: Line, side: Side, theirs: Schedule, meetings: Meetings) -> 
 }
 
 // A clash has a line on each side, so it's enough to try the side that has fewer.
-fn has_clash(longer: Schedule, shorter: Schedule, meetings: Meetings) -> Bool {
-  if longer.lines.size <= shorter.lines.size {
-    longer.lines.any(line => first_clash(line, :longer, shorter, meetings) is not none)
+fn has_clash(a: Schedule, b: Schedule, days: Days) -> Bool {
+  if a.lines.size <= b.lines.size {
+    a.lines.any(line => b.has_rival(line, days))
   } else {
-    shorter.lines.any(line => first_clash(line, :shorter, longer, meetings) is not none)
+    b.lines.any(line => a.has_rival(line, days))
   }
 }
 
 // The clashes so far, and each billing's lines that may still need one.
 data Findings { clashes: Map<Text, Clash>, waiting: List<List<Line>> }
 
-fn Findings.note(edit self, at: Size, side: Side, theirs: Schedule, meetings: Meetings) {
+// `days` has the meetings' dates. They seldom make more than a few runs, however many they are.
+fn Findings.note(
+  edit self,
+  at: Size,
+  side: Side,
+  theirs: Schedule,
+  meetings: Meetings,
+  days: Days,
+) {
   var left = List<Line>()
   for line in take replace(edit @waiting[at], []) {
     if @clashes.has(line.destination) { continue }
-    if first_clash(line, side, theirs, meetings) is some(found) {
+    if theirs.has_rival(line, days) and first_clash(line, side, theirs, meetings) is some(found) {
       @clashes[line.destination] = found
     } else {
       left.push(line)
@@ -160,7 +167,8 @@ pub fn find_all(billings: [Billing]) -> Map<Text, Clash> {
   for at, billing in billings {
     ours = billing.schedule
     if ours.lines.any(line => ours.rival(line.rate, line.span()) is not none) {
-      findings.note(at, :longer, ours, own_meetings(billing.entries))
+      meetings = own_meetings(billing.entries)
+      findings.note(at, :longer, ours, meetings, Days.of(meetings.keys()))
     }
 
     // A billing with our tariff can only set rates against our lines that our own lines just did.
@@ -173,9 +181,10 @@ pub fn find_all(billings: [Billing]) -> Map<Text, Clash> {
     )
     for other, meetings in met {
       theirs = billings[other].schedule
-      if has_clash(ours, theirs, meetings) {
-        findings.note(at, :longer, theirs, meetings)
-        findings.note(other, :shorter, ours, meetings)
+      days = Days.of(meetings.keys())
+      if has_clash(ours, theirs, days) {
+        findings.note(at, :longer, theirs, meetings, days)
+        findings.note(other, :shorter, ours, meetings, days)
       }
     }
   }

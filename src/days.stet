@@ -13,7 +13,7 @@ pub spec fn any_covers(periods: [Period], day: Date) -> Bool {
 }
 
 // The runs are in order, with at least a day between one and the next.
-pub type Days { runs: List<Period> }
+pub type Days { pub readonly runs: List<Period> }
   claim are_apart(@runs)
 
 pub spec fn Days.has(self, day: Date) -> Bool { any_covers(@runs, day) }

@@ -1,4 +1,5 @@
 // The invoice lines that are mapped to one group, arranged to find a rate that differs on some day.
+import ./days { Days }
 import ./invoice { Line, Rate }
 import ./period { Period }
 
@@ -67,4 +68,14 @@ pub fn Schedule.rival(self, rate: Rate, dates: Period) -> read Line? {
   sample = try @samples.get(started - 1)
   line = @lines[if @lines[sample.last].rate != rate { sample.last } else { sample.other }]
   if line.rate != rate and dates.start < line.span().end { line } else { none }
+}
+
+// Whether a line here bills another rate than this one, on one of these days that it's billed for.
+pub fn Schedule.has_rival(self, line: Line, days: Days) -> Bool {
+  // Most lines have no rival on any day, which is quicker to find out.
+  @rival(line.rate, line.span()) is not none
+    and days.runs.any(
+      run => period.common(line.span(), run) is some(billed)
+        and @rival(line.rate, billed) is not none
+    )
 }

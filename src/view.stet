@@ -66,7 +66,7 @@ fn invoice_panel(edit app: App) {
 
 fn invoice_title(app: App) -> Text {
   title = "Invoice: {app.mapped_count()} of {app.name_count()} mapped"
-  gaps = app.gap_count()
+  gaps = app.sheet.gap_count()
   if gaps == 0 { title } else { "{title}, {gaps} with a gap" }
 }
 
@@ -230,7 +230,7 @@ fn next_step(app: App) -> Text {
 
   if not app.is_mapped(app.line()) { return "Type part of a group's name, to map \"{name}\"." }
   if app.has_gap(app.line()) { return "To choose another group, type part of its name." }
-  if app.gap_count() > 0 {
+  if app.sheet.gap_count() > 0 {
     return "Enter goes to the next name that's unmapped or has a gap."
   }
 

@@ -141,6 +141,10 @@ pub fn Worksheet.status(self, name: Str) -> Status {
   :mapped(group, @gaps.get(name))
 }
 
+pub fn Worksheet.gap_count(self) -> Size {
+  @gaps.count((name, _) => @status(name) is :mapped(_, _))
+}
+
 // Maps a name to a group, in place of any that it had, or fails with the clash that forbids it.
 pub fn Worksheet.map(edit self, name: Str, group: Str) {
   // It's refused exactly when the name's rate would conflict with one on this invoice.
