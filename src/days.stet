@@ -21,8 +21,16 @@ pub spec fn Days.has(self, day: Date) -> Bool { any_covers(@runs, day) }
 pub fn Days.of(periods: [Period]) -> Days {
   claim every day: Date { result.has(day) == any_covers(periods, day) }
 
+  sorted = periods.sorted_by(dates => dates.start)
   var runs = List<Period>()
-  for next in periods.sorted_by(dates => dates.start) {
+  for at, next in sorted {
+    invariant are_apart(runs)
+    invariant every run in runs {
+      every later in sorted[at..] { run.start <= later.start }
+    }
+
+    invariant every day: Date { any_covers(runs, day) == any_covers(sorted[..at], day) }
+
     if runs.last() is some(run) and next.start <= run.end {
       if run.end < next.end {
         runs[runs.size - 1] = Period { start: run.start, end: next.end }
@@ -37,6 +45,16 @@ pub fn Days.of(periods: [Period]) -> Days {
 
 // Returns the earliest unbroken run of the dates that this set lacks.
 fn Days.first_hole(self, dates: Period) -> Period? {
+  claim if result is some(hole) {
+    every day: Date {
+      if day <= hole.end { hole.covers(day) == (dates.covers(day) and not @has(day)) }
+    }
+  } else {
+    every day: Date {
+      if dates.covers(day) { @has(day) }
+    }
+  }
+
   var next = @runs.partition_point(run => run.end <= dates.start), start = dates.start
   if @runs.get(next) is some(run) and run.start <= start {
     start = run.end
@@ -49,7 +67,21 @@ fn Days.first_hole(self, dates: Period) -> Period? {
 
 // Returns the earliest unbroken run of this set's days that the other lacks.
 pub fn Days.first_run_outside(self, other: Days) -> Period? {
-  for run in @runs {
+  claim if result is some(found) {
+    every day: Date {
+      if day <= found.end { found.covers(day) == (@has(day) and not other.has(day)) }
+    }
+  } else {
+    every day: Date {
+      if @has(day) { other.has(day) }
+    }
+  }
+
+  for at, run in @runs {
+    invariant every day: Date {
+      if any_covers(@runs[..at], day) { other.has(day) }
+    }
+
     if other.first_hole(run) is some(hole) { return hole }
   }
 

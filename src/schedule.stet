@@ -1,4 +1,5 @@
 // The invoice lines that are mapped to one group, arranged to find a rate that differs on some day.
+import time { Date }
 import ./days { Days }
 import ./invoice { Line, Rate }
 import ./period { Period }
@@ -44,6 +45,14 @@ pub fn Schedule.new(unsorted: [Line]) -> Schedule {
   lines = unsorted.sorted_by(line => line.span().start)
   var samples = List<Sample>(), sample = Sample { last: 0, other: 0 }
   for at in 0..lines.size {
+    invariant samples.size == at
+    invariant every done, earlier in samples { earlier.stands_for(lines, done + 1) }
+    invariant if at == 0 {
+      sample == Sample { last: 0, other: 0 }
+    } else {
+      sample.stands_for(lines, at)
+    }
+
     if at > 0 { sample = sample.with_line(lines, at) }
     samples.push(sample)
   }
@@ -70,8 +79,18 @@ pub fn Schedule.rival(self, rate: Rate, dates: Period) -> read Line? {
   if line.rate != rate and dates.start < line.span().end { line } else { none }
 }
 
+// Whether the line is billed for the day, and so is one here at another rate.
+pub spec fn Schedule.opposes(self, line: Line, day: Date) -> Bool {
+  line.span().covers(day)
+    and any other in @lines { other.rate != line.rate and other.span().covers(day) }
+}
+
 // Whether a line here bills another rate than this one, on one of these days that it's billed for.
 pub fn Schedule.has_rival(self, line: Line, days: Days) -> Bool {
+  claim every day: Date {
+    if days.has(day) and @opposes(line, day) { result }
+  }
+
   // Most lines have no rival on any day, which is quicker to find out.
   @rival(line.rate, line.span()) is not none
     and days.runs.any(

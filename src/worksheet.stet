@@ -3,7 +3,7 @@ part gaps
 
 import time { Date }
 import ./clash { Billing, Charge, Clash, conflict, is_made }
-import ./days { Days }
+import ./days { Days, any_covers }
 import ./groups { Entry, Groups }
 import ./invoice { Line }
 import ./mapping_table { Table }
@@ -22,6 +22,28 @@ spec fn Inputs.charges(self, table: Table, charge: Charge) -> Bool {
   table.mappings.get(charge.line.destination) is some(group) and @offers(charge, group)
 }
 
+spec fn are_lines_of(mapped: Map<Text, List<Line>>, lines: [Line], table: Table) -> Bool {
+  every group: Text, line: Line {
+    (mapped.get(group) is some(listed) and listed.has(line))
+      == (lines.has(line) and table.mappings.get(line.destination) == group)
+  }
+}
+
+fn lines_by_group(lines: [Line], table: Table) -> Map<Text, List<Line>> {
+  claim are_lines_of(result, lines, table)
+
+  var mapped = Map<Text, List<Line>>()
+  for at, line in lines {
+    invariant are_lines_of(mapped, lines[..at], table)
+
+    if table.mappings.get(line.destination) is some(group) {
+      mapped.get_or_insert(group, []).push(line)
+    }
+  }
+
+  mapped
+}
+
 // A name that isn't on this invoice has no rate, so its mapping makes no charges.
 fn list_billings(inputs: Inputs, table: Table) -> List<Billing> {
   claim every charge: Charge { is_made(charge, result) == inputs.charges(table, charge) }
@@ -30,15 +52,15 @@ fn list_billings(inputs: Inputs, table: Table) -> List<Billing> {
   claim result.sum(billing => billing.entries.size)
     <= inputs.groups.values().sum(entries => entries.size)
 
-  var mapped = Map<Text, List<Line>>()
-  for line in inputs.lines {
-    if table.mappings.get(line.destination) is some(group) {
-      mapped.get_or_insert(group, []).push(line)
-    }
-  }
-
+  mapped = lines_by_group(inputs.lines, table)
   var billings = List<Billing>()
   for group, entries in inputs.groups {
+    invariant every charge: Charge {
+      is_made(charge, billings)
+        == (inputs.charges(table, charge)
+          and not _rest.has(table.mappings[charge.line.destination]))
+    }
+
     if mapped.get(group) is some(lines) {
       billings.push(Billing { entries, schedule: Schedule.new(lines) })
     }
