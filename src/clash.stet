@@ -38,6 +38,14 @@ pub fn conflict(a: Charge, b: Charge) -> Bool {
     == (a.line.rate != b.line.rate
       and any number: List<u8>, day: Date { a.prices(number, day) and b.prices(number, day) })
 
+  // Between undated lines, only the prefixes' own periods matter.
+  claim if a.line.dates is none and b.line.dates is none {
+    result
+      == (a.line.rate != b.line.rate
+        and prefix.overlap(a.entry.prefix, b.entry.prefix)
+        and period.overlap(a.entry.period, b.entry.period))
+  }
+
   a.line.rate != b.line.rate
     and prefix.overlap(a.entry.prefix, b.entry.prefix)
     and common_days(a, b) is not none
