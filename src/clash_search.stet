@@ -381,7 +381,6 @@ fn Findings.note(
   for checked, line in @waiting[at] {
     invariant @follow(old self)
     invariant every name, found in @clashes { found.is_for(name, billings) }
-    invariant every kept in left { @waiting[at].has(kept) }
     invariant every done in @waiting[at][..checked] {
       @clashes.has(done.destination)
         or (left.has(done)
@@ -540,7 +539,6 @@ pub fn find_all(billings: [Billing]) -> Map<Text, Clash> {
   }
 
   for at in 0..billings.size {
-    invariant findings.are_for(billings)
     invariant every done in 0..at {
       findings.settle_own(billings[done]) and findings.settle_others(billings, tariffs, done)
     }

@@ -24,7 +24,6 @@ pub fn Days.of(periods: [Period]) -> Days {
   sorted = periods.sorted_by(dates => dates.start)
   var runs = List<Period>()
   for at, next in sorted {
-    invariant are_apart(runs)
     invariant every run in runs {
       every later in sorted[at..] { run.start <= later.start }
     }
@@ -77,11 +76,7 @@ pub fn Days.first_run_outside(self, other: Days) -> Period? {
     }
   }
 
-  for at, run in @runs {
-    invariant every day: Date {
-      if any_covers(@runs[..at], day) { other.has(day) }
-    }
-
+  for run in @runs {
     if other.first_hole(run) is some(hole) { return hole }
   }
 

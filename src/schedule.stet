@@ -45,8 +45,6 @@ pub fn Schedule.new(unsorted: [Line]) -> Schedule {
   lines = unsorted.sorted_by(line => line.span().start)
   var samples = List<Sample>(), sample = Sample { last: 0, other: 0 }
   for at in 0..lines.size {
-    invariant samples.size == at
-    invariant every done, earlier in samples { earlier.stands_for(lines, done + 1) }
     invariant if at == 0 {
       sample == Sample { last: 0, other: 0 }
     } else {
