@@ -1,5 +1,5 @@
 // Finds overlapping prefixes that would carry different rates on one day.
-part clash_search
+part clash_search, meetings, tariffs
 
 import time { Date }
 import ./days { Days }

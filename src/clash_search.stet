@@ -16,264 +16,6 @@ pub spec fn is_made(charge: Charge, billings: [Billing]) -> Bool {
   any billing in billings { billing.makes(charge) }
 }
 
-// The positions of a billing, and of one of its entries.
-data Place { billing: Size, entry: Size }
-
-// Where each prefix is listed.
-type Index = Map<List<u8>, List<Place>>
-
-spec fn Place.is_in(self, billings: [Billing]) -> Bool {
-  @billing < billings.size and @entry < billings[@billing].entries.size
-}
-
-spec fn lists(index: Index, digits: [u8], billing: Size, entry: Size) -> Bool {
-  index.get(digits) is some(places) and places.has(Place { billing, entry })
-}
-
-spec fn is_true_of(index: Index, billings: [Billing]) -> Bool {
-  every digits, places in index {
-    every place in places {
-      place.is_in(billings) and billings[place.billing].entries[place.entry].prefix.bytes == digits
-    }
-  }
-}
-
-spec fn lists_all(index: Index, billings: [Billing]) -> Bool {
-  every at, billing in billings {
-    every position, entry in billing.entries { lists(index, entry.prefix.bytes, at, position) }
-  }
-}
-
-fn index_by_prefix(billings: [Billing]) -> Index {
-  claim is_true_of(result, billings) and lists_all(result, billings)
-
-  var index = Index()
-  for at, billing in billings {
-    invariant is_true_of(index, billings) and lists_all(index, billings[..at])
-
-    for position, entry in billing.entries {
-      invariant is_true_of(index, billings) and lists_all(index, billings[..at])
-      invariant every done in 0..position {
-        lists(index, billing.entries[done].prefix.bytes, at, done)
-      }
-
-      index.get_or_insert(entry.prefix.bytes, []).push(Place { billing: at, entry: position })
-    }
-  }
-
-  index
-}
-
-spec fn holds_all(found: [Place], index: Index, digits: [u8]) -> Bool {
-  if index.get(digits) is some(places) {
-    every place in places { found.has(place) }
-  } else {
-    true
-  }
-}
-
-// Returns the places of the prefixes that `digits` begins with.
-fn leading_places(index: Index, digits: [u8]) -> List<Place> {
-  claim every size in 0..digits.size + 1 { holds_all(result, index, digits[..size]) }
-  claim every place in result {
-    any size in 0..digits.size + 1 {
-      index.get(digits[..size]) is some(places) and places.has(place)
-    }
-  }
-
-  var found = List<Place>()
-  for size in 0..digits.size + 1 {
-    if index.get(digits[..size]) is some(places) { found.extend(places) }
-  }
-
-  found
-}
-
-type Terms = List<(Rate, Period?)>
-
-fn terms_of(schedule: Schedule) -> Terms {
-  claim are_terms_of(result, schedule)
-
-  Set.of(schedule.lines.map(line => (line.rate, line.dates))).keys()
-}
-
-spec fn are_terms_of(terms: Terms, schedule: Schedule) -> Bool {
-  (every line in schedule.lines { terms.has((line.rate, line.dates)) }) and every term in terms {
-    any line in schedule.lines { line.rate == term.0 and line.dates == term.1 }
-  }
-}
-
-spec fn has_terms_of(a: Schedule, b: Schedule) -> Bool {
-  every theirs in b.lines {
-    any ours in a.lines { ours.rate == theirs.rate and ours.dates == theirs.dates }
-  }
-}
-
-spec fn are_tariffs_of(tariffs: [Size], billings: [Billing]) -> Bool {
-  tariffs.size == billings.size and every i in 0..billings.size {
-    every j in 0..billings.size {
-      if tariffs[i] == tariffs[j] { has_terms_of(billings[i].schedule, billings[j].schedule) }
-    }
-  }
-}
-
-// Gives each billing a number, which two share only if they have the same rates on the same dates.
-fn number_tariffs(billings: [Billing]) -> List<Size> {
-  claim are_tariffs_of(result, billings)
-
-  var firsts = Map<Terms, Size>(), tariffs = List<Size>()
-  for at, billing in billings {
-    invariant tariffs.size == at
-    invariant every terms, first in firsts {
-      first < at and are_terms_of(terms, billings[first].schedule)
-    }
-
-    invariant every done, first in tariffs {
-      first < at
-        and has_terms_of(billings[done].schedule, billings[first].schedule)
-        and has_terms_of(billings[first].schedule, billings[done].schedule)
-    }
-
-    tariffs.push(firsts.get_or_insert(terms_of(billing.schedule), at))
-  }
-
-  tariffs
-}
-
-// Two entries, where one's prefix begins with the other's.
-data Meeting { longer: read Entry, shorter: read Entry }
-
-// Meetings, by the dates that their entries share. One is enough for any dates.
-type Meetings = Map<Period, Meeting>
-
-spec fn extends(longer: Entry, shorter: Entry) -> Bool {
-  begins_with(longer.prefix.bytes, shorter.prefix.bytes)
-}
-
-spec fn is_inside(inner: Period, outer: Period) -> Bool {
-  outer.start <= inner.start and inner.end <= outer.end
-}
-
-spec fn Meeting.lasts(self, dates: Period) -> Bool {
-  extends(@longer, @shorter)
-    and is_inside(dates, @longer.period)
-    and is_inside(dates, @shorter.period)
-}
-
-spec fn are_between(meetings: Meetings, longer: [Entry], shorter: [Entry]) -> Bool {
-  every dates, meeting in meetings {
-    meeting.lasts(dates) and longer.has(meeting.longer) and shorter.has(meeting.shorter)
-  }
-}
-
-spec fn has_day(meetings: Meetings, day: Date) -> Bool {
-  any dates, _ in meetings { dates.covers(day) }
-}
-
-fn days_of(meetings: Meetings) -> Days {
-  claim every day: Date {
-    if has_day(meetings, day) { result.has(day) }
-  }
-
-  Days.of(meetings.keys())
-}
-
-fn own_meetings(entries: [Entry]) -> Meetings {
-  claim are_between(result, entries, entries)
-  claim every entry in entries { result.has(entry.period) }
-
-  var meetings = Meetings()
-  for entry in entries {
-    _ = meetings.get_or_insert(entry.period, Meeting { longer: entry, shorter: entry })
-  }
-
-  meetings
-}
-
-// If the two entries meet, their dates are among those that were found for the shorter's billing.
-spec fn is_found(found: Map<Size, Meetings>, longer: Entry, other: Size, shorter: Entry) -> Bool {
-  if extends(longer, shorter) and period.common(longer.period, shorter.period) is some(dates) {
-    found.get(other) is some(meetings) and meetings.has(dates)
-  } else {
-    true
-  }
-}
-
-spec fn are_all_between(found: Map<Size, Meetings>, billings: [Billing], at: Size) -> Bool {
-  at < billings.size and every other, meetings in found {
-    other < billings.size and are_between(meetings, billings[at].entries, billings[other].entries)
-  }
-}
-
-// Returns one billing's meetings with those that are wanted, by their positions. A rate sheet has
-// too many prefixes to compare in pairs, so each looks up its own leading digits, and an overlap is
-// found from its longer side.
-fn find_meetings(
-  billings: [Billing],
-  index: Index,
-  at: Size,
-  is_wanted: fn(Size) -> Bool,
-) -> Map<Size, Meetings> {
-  proved require at < billings.size and is_true_of(index, billings) and lists_all(index, billings)
-  claim are_all_between(result, billings, at)
-  claim every longer in billings[at].entries {
-    every other, billing in billings {
-      every shorter in billing.entries {
-        if is_wanted(other) { is_found(result, longer, other, shorter) }
-      }
-    }
-  }
-
-  var found = Map<Size, Meetings>()
-  for position, longer in billings[at].entries {
-    invariant are_all_between(found, billings, at)
-    invariant every done in billings[at].entries[..position] {
-      every other, billing in billings {
-        every listed in billing.entries {
-          if is_wanted(other) { is_found(found, done, other, listed) }
-        }
-      }
-    }
-
-    leading = leading_places(index, longer.prefix.bytes)
-    prove every place in leading {
-      place.is_in(billings) and extends(longer, billings[place.billing].entries[place.entry])
-    }
-
-    prove every other, billing in billings {
-      every i, listed in billing.entries {
-        if extends(longer, listed) { leading.has(Place { billing: other, entry: i }) }
-      }
-    } by {
-      prove if extends(longer, listed) {
-        longer.prefix.bytes[..listed.prefix.size] == listed.prefix.bytes
-      }
-    }
-
-    spec before = found
-    for checked, place in leading {
-      invariant are_all_between(found, billings, at)
-      invariant every other, earlier in before {
-        every known, _ in earlier { found.get(other) is some(later) and later.has(known) }
-      }
-
-      invariant every done in leading[..checked] {
-        if is_wanted(done.billing) {
-          is_found(found, longer, done.billing, billings[done.billing].entries[done.entry])
-        }
-      }
-
-      if not is_wanted(place.billing) { continue }
-      shorter = billings[place.billing].entries[place.entry]
-      dates = period.common(longer.period, shorter.period) else continue
-      edit meetings = found.get_or_insert(place.billing, Meetings())
-      _ = meetings.get_or_insert(dates, Meeting { longer, shorter })
-    }
-  }
-
-  found
-}
-
 // Which of a meeting's entries is ours.
 type Side = longer | shorter
 
