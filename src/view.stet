@@ -25,7 +25,7 @@ table Column  | title: Str    | width: ui.Length {
   destination | "Destination" | :fill
   rate        | "Rate"        | :fit
   start       | "Start"       | :fixed(10)
-  end         | "End (excl.)" | :fixed(11)
+  end         | "End excl."   | :fixed(10)
   group       | "Group"       | :fill
 }
 

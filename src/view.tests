@@ -89,7 +89,7 @@ test "the invoice has columns for dates only if a line is dated" {
   var dated = Picker.dated(["A,1,,", "B,2,2027-01-01,9999-12-31"])
   var undated = Picker.dated(["A,1,,"])
   screen = dated.press("")
-  expect screen.contains("Destination Rate Start End (excl.) Group")
+  expect screen.contains("Destination Rate Start End excl. Group")
   expect screen.contains("A 1 (unmapped)")
     and screen.contains("B 2 2027-01-01 9999-12-31 (unmapped)")
   expect undated.press("").contains("Destination Rate Group")
@@ -385,6 +385,14 @@ test "at 80 columns, no name, prefix, rate or date is cut short" (
   start_column = header.find('S') else group_column
   expect shows(screen, rate_column, start_column, rate_text(rate))
   expect shows(screen, start_column, group_column, "2027-01-02 2027-01-31") == is_dated
+}
+
+test "the longest name is whole beside dates and the widest rate" {
+  name = "N{"Mobile ".repeat(14)}M."
+  var picker = Picker.dated(["{name},-922337203.6854775807,2027-01-02,2027-01-31"])
+  screen = picker.draw("")
+  rate_column = screen.lines()[1].char_list().find('R') else panic("the header has Rate")
+  expect shows(screen, 0, rate_column, name)
 }
 
 test "Page Down reaches every prefix, even where their rows wrap" {
