@@ -1,7 +1,7 @@
 # destmap
 A full-screen picker that maps the destination names on a partner's voice invoice to your own groups
-of dialing prefixes. It refuses a mapping that would give overlapping prefixes different rates for
-overlapping periods, and saves the others for the partner's next invoice.
+of dialing prefixes. It refuses a mapping that would give overlapping prefixes different rates on one
+day, and saves the others for the partner's next invoice.
 
     stet release -o out/destmap
     out/destmap sample/invoice.csv sample/groups.csv sample/table.json
@@ -20,9 +20,21 @@ may have other columns too.
 
 | File | What it has |
 |-|-|
-| INVOICE | `destination` and `rate`, such as `UK Mob,0.012` |
+| INVOICE | `destination` and `rate`, such as `UK Mob,0.012`. It may also have `start` and `end`, written as for groups. A line without them, or with both blank, is undated, and its rate counts on every day |
 | GROUPS | `group`, `prefix`, `start` and `end`, with a row for each prefix and period. Dates are written as 2027-02-01, and the end isn't included. For a period with no end, write 9999-12-31 |
 | TABLE | The mappings, as JSON. It's created if it's missing, and saved after each change. Keep one for each partner |
+
+## Dated lines
+A name may have several lines, and has one group for them all. A line's rate applies to a prefix on
+the days that are in both the line's dates and the prefix's period. If there are none, the prefix
+shows `not billed`.
+
+A name has a gap if one of its dated lines covers a day on which its group has no prefix at all.
+The mapping is saved and counts as mapped, but it's marked `(gap)`, and Enter, Tab and Shift-Tab
+stop at it as at an unmapped name. The message gives the first such run of days:
+
+    "Peru" is billed from 2027-01-20 until 2027-01-25 (not included), when "Lima"
+    has no prefix.
 
 ## Keys
 The screen is laid out for 80 columns by 24 rows, or more. A name, a prefix or a rate that doesn't
@@ -42,12 +54,16 @@ fit on its row wraps onto the next. A name of over 100 characters may need a lar
 ## What's proved
 - Two prefixes overlap exactly when one begins with the other. Two periods overlap exactly when each
   starts before the other ends, which is when some day is in both.
-- A mapping is refused exactly when a call that it covers would cost two rates on this invoice.
-- A refusal's words give two prefixes that really clash under that mapping, exactly the dates that
-  they share, and each one's own name and rate. A rate loses nothing but zeros at its end.
+- A mapping is refused exactly when a call that it covers would cost two rates on this invoice, on a
+  day that both are billed for. Between undated lines, only the prefixes' own periods matter.
+- A refusal's words give two prefixes that really clash under that mapping, exactly the days that
+  are common to both lines and both periods, and each one's own name and rate. A rate loses nothing
+  but zeros at its end.
 - A name's status is "unmapped" exactly when the table doesn't have it, and "missing" exactly when
   its group is gone. Otherwise it's "refused" if one of its calls costs two rates, and "mapped" if
   none does. Each status but the first names the group that the table has for it.
+- A mapped name's status has a gap exactly when one of its dated lines covers a day on which its
+  group has no prefix. The gap's dates are the earliest unbroken run of such days, whole.
 - Mapping or unmapping a name changes no other name's mapping, and a refusal changes none.
 - The text that a table is saved as reads back as the same table. A file that can't be read is never
   taken for an empty table.
@@ -68,11 +84,13 @@ rule out a panic.
 ## What's only tested
 - Reading the CSV files, and finding groups by name.
 - The screen and its keys, including that the highlighted name and group are the ones that get
-  mapped. src/model.tests has two analysts press random keys on generated invoices, and compares
-  both screens and the file with a plain model after each step.
-- That names, prefixes and rates aren't cut short at 80 columns.
+  mapped, the heading's counts, a gap's words and `not billed`. src/model.tests has two analysts
+  press random keys on generated invoices, and compares both screens and the file with a plain
+  model after each step.
+- That names, prefixes, rates and dates aren't cut short at 80 columns.
 - That a change which was written stays on the disk: after a kill, a power cut, a full or failing
   disk, and with several runs at once.
-- A rate sheet of 5,000 names and 300,000 prefixes, where a mapping takes about 0.2 seconds. It's no
-  slower if thousands of names or rates share a group. It is if thousands of mapped groups each list
-  the same prefixes: 5,000 copies of one group of 60 take about 8 seconds.
+- A rate sheet of 5,000 names and 300,000 prefixes, undated or with three dated lines for each name.
+  Timed by hand, a mapping takes about 0.2 seconds. It's no slower if thousands of names, rates or
+  dates share a group. It is if thousands of mapped groups each list the same prefixes: 5,000 copies
+  of one group of 60 take about 4 seconds, and so do 1,000 copies whose lines' dates all differ.
