@@ -1,7 +1,9 @@
 # Notes
 
 ## Open questions about the spec
-None.
+- The ticket for Ctrl-N doesn't say what happens if a name's own group would clash. Rule 3 comes
+  first, so that name is refused, and the others are mapped. Of two new names that clash with each
+  other, the earlier on the invoice is mapped. Should both be left for the analyst instead?
 
 ## Rules that must always hold
 1. Two prefixes overlap exactly when one begins with the other.
@@ -17,12 +19,21 @@ None.
    The one exception is a save whose last step fails, as below.
 8. A mapped name shows a gap exactly when a dated line bills it for a day on which its group has no
    prefix. The dates given are the earliest unbroken run of such days, whole, even across lines.
+9. Ctrl-N maps a name only to a group of the same name.
+10. Ctrl-N never changes or removes a mapping that the table already has.
+11. The number in Ctrl-N's message is the number of mappings that it saved.
 
 ## Other rules
 - The longest prefix doesn't win: 44 and 447 at different rates are refused.
 - Destination and group names match exactly, apart from spaces of any kind at their ends. "UK Mob"
-  and "UK MOB" are mapped separately. So are names that only look alike. Only the search ignores
-  case and accents.
+  and "UK MOB" are mapped separately. So are names that only look alike. Only the search and Ctrl-N
+  ignore case and accents.
+- For Ctrl-N, a space of any kind parts words, but no dash other than `-` does.
+- Ctrl-N takes names in the order of their first lines, and refuses just those that Enter would
+  refuse in that order. Its message gives the first one's refusal. A refused name stays unmapped,
+  and no other group is tried for it.
+- Ctrl-N goes by what the file holds as the key is pressed, and saves even if it maps nothing. If
+  the save fails, what's typed and the selection stay.
 - Columns that aren't used may share a heading. Repeating one that's used is a mistake in the file.
 - Rates are compared by value, so 0.01 is 0.010. One with over ten decimal places is a mistake in
   the file, and is never rounded. Zero and negative rates are allowed.
