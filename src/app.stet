@@ -5,15 +5,10 @@ import ./clash { Clash }
 import ./invoice { Line }
 import ./search { Search }
 import ./table_file
-import ./worksheet { Change, Worksheet }
+import ./worksheet { Change, Effect, Worksheet }
 
 // How the last change ended.
-pub type Outcome =
-  | saved
-  | removed(group: Text)  // as the file had it, since another run may have changed it
-  | already_removed       // by another run
-  | refused(Clash)
-  | not_saved(reason: Text)
+pub type Outcome = saved(Effect) | refused(Clash) | not_saved(reason: Text)
 
 // This is copied for every key, so its large parts are Frozen.
 pub type App {
@@ -102,34 +97,36 @@ pub fn App.step_to_unmapped(edit self, direction: Direction) {
 pub fn App.accept(edit self, table_path: Path) {
   claim before App.save_change(_, path, change) {
     path == table_path
-      and change.name == (old self).line().destination
-      and change.group == (old self).search.choice()
+      and change is :map(name, group)
+      and name == (old self).line().destination
+      and (old self).search.choice() == group
   }
 
   claim if (old self).search.choice() is not none {
-    App.save_change.calls.size == 1 and (@outcome == :saved) == (table_file.change returned _)
+    App.save_change.calls.size == 1
+      and (@outcome is some(:saved(_))) == (table_file.change returned _)
   } else {
     identical(self, old self) and App.save_change never called
   }
 
   // Once it's saved, the selected name is shown as mapped to that group.
-  claim if (old self).search.choice() is some(group) and @outcome == :saved {
+  claim if (old self).search.choice() is some(group) and @outcome is some(:saved(_)) {
     @sheet.status(@line().destination) is :mapped(shown, _) and shown == group
   }
 
   group = @search.choice() else return
-  @save_change(table_path, Change { name: @line().destination, group })
+  @save_change(table_path, :map(@line().destination, group))
 }
 
 pub fn App.unmap(edit self, table_path: Path) {
   claim before App.save_change(_, path, change) {
-    path == table_path and change.name == (old self).line().destination and change.group is none
+    path == table_path and change == :unmap((old self).line().destination)
   }
 
   claim (App.save_change called) == (old @sheet).table.mappings.has((old self).line().destination)
 
   name = @line().destination
-  if @sheet.table.mappings.has(name) { @save_change(table_path, Change { name, group: none }) }
+  if @sheet.table.mappings.has(name) { @save_change(table_path, :unmap(name)) }
 }
 
 fn App.save_change(edit self, table_path: Path, change: Change) {
@@ -140,18 +137,15 @@ fn App.save_change(edit self, table_path: Path, change: Change) {
   }
 
   // A change is shown as made exactly when it was saved, and the picker then has the saved table.
-  claim (@outcome is some(:saved | :removed(_) | :already_removed))
-    == (table_file.change returned _)
-  claim every table_file.change(_, saved, _) returned earlier_group {
-    identical(@sheet.value, saved) and match @outcome {
-      some(:saved) => change.group is not none
-      some(:removed(group)) => change.group is none and earlier_group == group
-      else => change.group is none and earlier_group is none
-    }
+  claim (@outcome is some(:saved(_))) == (table_file.change returned _)
+  claim every table_file.change(_, saved, _) returned effect {
+    identical(@sheet.value, saved) and @outcome == :saved(effect)
   }
 
-  claim if @outcome == :saved and change.group is some(group) and @sheet.inputs.groups.has(group) {
-    @sheet.status(change.name) is :mapped(shown, _) and shown == group
+  claim if @outcome is some(:saved(_))
+      and change is :map(name, group)
+      and @sheet.inputs.groups.has(group) {
+    @sheet.status(name) is :mapped(shown, _) and shown == group
   }
 
   // It's shown as refused exactly when it was, with the clash that was found.
@@ -163,13 +157,9 @@ fn App.save_change(edit self, table_path: Path, change: Change) {
 
   var sheet = copy @sheet.value
   @outcome = {
-    earlier_group = table_file.change(table_path, edit sheet, change)
+    effect = table_file.change(table_path, edit sheet, change)
     @search.set_typed("")
-    match (change.group, earlier_group) {
-      (some(_), _) => :saved
-      (none, some(group)) => :removed(group)
-      (none, none) => :already_removed
-    }
+    :saved(effect)
   } catch e {
     match e {
       Clash(found) => :refused(found)

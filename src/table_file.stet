@@ -2,7 +2,7 @@
 import io
 import ./clash { Clash }
 import ./mapping_table { Table, is_saved_as }
-import ./worksheet { Change, Worksheet }
+import ./worksheet { Change, Effect, Worksheet }
 
 // The screen is frozen while a change waits for another run's to finish.
 const longest_wait = 5s
@@ -45,12 +45,11 @@ fn catch_up(edit sheet: Worksheet, saved: [u8]?) {
   if latest != sheet.table { sheet = Worksheet.new(sheet.inputs, latest) }
 }
 
-// Makes a change and saves it, and returns the group that the name had until then. The sheet gets
-// the change only once it's saved.
+// Makes a change and saves it, and returns what it did. The sheet gets it only once it's saved.
 //
 // The sheet first catches up with the file, so that another run's mappings are kept, and count when
 // the change is checked.
-pub fn change(path: Path, edit sheet: Worksheet, wanted: Change) -> Text? {
+pub fn change(path: Path, edit sheet: Worksheet, wanted: Change) -> Effect {
   claim never uses files except [io.update]
   claim before io.update(target, _, _, _) { target == path and not io.update called }
   claim io.update called and succeeds == (io.update returned _)
@@ -58,12 +57,8 @@ pub fn change(path: Path, edit sheet: Worksheet, wanted: Change) -> Text? {
 
   // The sheet ends with the table that was written, which is the file's with just this change.
   claim if succeeds {
-    (last catch_up(latest, _) returned _ and sheet.is_result_of(latest, wanted))
+    (last catch_up(latest, _) returned _ and sheet.is_result_of(latest, wanted, result))
       and (last mapping_table.encode(written) returned _ and identical(written, sheet.table))
-  }
-
-  claim if succeeds {
-    last catch_up(latest, _) returned _ and result == latest.table.mappings.get(wanted.name)
   }
 
   // A change that fails isn't in the sheet, which has at most caught up with the file.
@@ -78,12 +73,13 @@ pub fn change(path: Path, edit sheet: Worksheet, wanted: Change) -> Text? {
       and latest.would_cause(wanted, found)
   }
 
-  var changed = copy sheet
+  var changed = copy sheet, effect: Effect? = none
   io.update(path, wait: longest_wait, saved => {
     // `saved` is what the file holds, and the result is what takes its place.
     claim if succeeds {
       is_caught_up(sheet, old sheet, saved)
-        and changed.is_result_of(sheet, wanted)
+        and effect is some(made)
+        and changed.is_result_of(sheet, wanted, made)
         and is_saved_as(changed.table, result)
     }
 
@@ -94,9 +90,10 @@ pub fn change(path: Path, edit sheet: Worksheet, wanted: Change) -> Text? {
 
     catch_up(edit sheet, saved)
     changed = copy sheet
-    changed.apply(wanted)
+    effect = changed.apply(wanted)
     mapping_table.encode(changed.table).into_bytes()
   })
 
-  replace(edit sheet, changed).table.mappings.get(wanted.name)
+  sheet = changed
+  effect else panic("the change was made before it was written")
 }

@@ -10,7 +10,7 @@ const o2: (Text, Text) = ("UK Mob O2", "United Kingdom O2")
 const france: (Text, Text) = ("FR Fix", "France Fixed")
 
 fn save(edit sheet: Worksheet, mapping: (Text, Text)) {
-  _ = change("table.json", edit sheet, Change { name: mapping.0, group: mapping.1 })
+  _ = change("table.json", edit sheet, :map(mapping.0, mapping.1))
 }
 
 test "the table starts empty, and each change is saved" {
@@ -31,7 +31,7 @@ test "removing a mapping keeps those that another run has saved" {
   var first = sheet_for(invoice_csv), second = sheet_for(invoice_csv)
   save(edit first, uk)
   save(edit second, france)
-  expect change("table.json", edit first, Change { name: uk.0, group: none }) == uk.1
+  expect change("table.json", edit first, :unmap(uk.0)) == :removed(uk.1)
   expect load("table.json") == table_of([france]) and first.table == table_of([france])
 }
 

@@ -195,9 +195,10 @@ fn message_area(app: App) {
 
 fn outcome_message(app: App, outcome: Outcome) {
   match outcome {
-    :saved => ui.text("Saved. {next_step(app)}", style: good)
-    :removed(group) => ui.text("The mapping to \"{group}\" is removed.", style: good)
-    :already_removed => ui.text("Another run has already removed that mapping.", style: good)
+    :saved(:mapped) => ui.text("Saved. {next_step(app)}", style: good)
+    :saved(:removed(group)) => ui.text("The mapping to \"{group}\" is removed.", style: good)
+    :saved(:already_removed) =>
+      ui.text("Another run has already removed that mapping.", style: good)
     :refused(clash) => ui.text("Refused. {clash.explanation()}", style: bad)
     :not_saved(reason) => ui.text("Couldn't save the change: {reason}", style: bad)
   }

@@ -206,33 +206,58 @@ pub fn Worksheet.unmap(edit self, name: Str) {
   self = Worksheet.new(@inputs, table)
 }
 
-// Maps a name to a group, or with no group, unmaps it. It's data and not a closure, so that the
-// claims on saving can say what it does.
-pub data Change { name: Text, group: Text? }
+// This is data and not a closure, so that the claims on saving can say what it does.
+pub type Change = map(name: Text, group: Text) | unmap(name: Text)
+
+// What a change did to the table, which another run may have changed first.
+pub type Effect = mapped | removed(group: Text) | already_removed
 
 pub spec fn Worksheet.refuses(self, change: Change) -> Bool {
-  change.group is some(group) and @would_conflict(change.name, group)
+  change is :map(name, group) and @would_conflict(name, group)
 }
 
 // Whether the clash is one that the change would give its own name.
 pub spec fn Worksheet.would_cause(self, change: Change, found: Clash) -> Bool {
-  change.group is some(group)
-    and found.ours.line.destination == change.name
-    and @would_charge(change.name, group, found.ours)
-    and @would_charge(change.name, group, found.theirs)
+  change is :map(name, group)
+    and found.ours.line.destination == name
+    and @would_charge(name, group, found.ours)
+    and @would_charge(name, group, found.theirs)
 }
 
-// Whether this is `before` with that change made, and no other.
-pub spec fn Worksheet.is_result_of(self, before: Worksheet, change: Change) -> Bool {
-  not before.refuses(change)
-    and @table.mappings.get(change.name) == change.group
-    and @differs_only_in(before, change.name)
-    and not @has_conflict(change.name)
+// Whether this is `before` with that change made, and no other, and the effect is what it did.
+pub spec fn Worksheet.is_result_of(
+  self,
+  before: Worksheet,
+  change: Change,
+  effect: Effect,
+) -> Bool {
+  not before.refuses(change) and match (change, effect) {
+    (:map(name, group), :mapped) => @table.mappings.get(name) == group
+      and @differs_only_in(before, name)
+      and not @has_conflict(name)
+    (:unmap(name), :removed(group)) => before.table.mappings.get(name) == group
+      and not @table.mappings.has(name)
+      and @differs_only_in(before, name)
+    (:unmap(name), :already_removed) => not before.table.mappings.has(name)
+      and not @table.mappings.has(name)
+      and @differs_only_in(before, name)
+    else => false
+  }
 }
 
-pub fn Worksheet.apply(edit self, change: Change) {
-  claim if succeeds { @is_result_of(old self, change) } else { (old self).refuses(change) }
+pub fn Worksheet.apply(edit self, change: Change) -> Effect {
+  claim if succeeds { @is_result_of(old self, change, result) } else { (old self).refuses(change) }
   claim if fails Clash(found) { (old self).would_cause(change, found) }
 
-  if change.group is some(group) { @map(change.name, group) } else { @unmap(change.name) }
+  match change {
+    :map(name, group) => {
+      @map(name, group)
+      :mapped
+    }
+    :unmap(name) => {
+      earlier_group = @table.mappings.get(name)
+      @unmap(name)
+      if earlier_group is some(group) { :removed(group) } else { :already_removed }
+    }
+  }
 }
