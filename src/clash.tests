@@ -4,14 +4,16 @@ import ./samples { january }
 
 data Group { entries: List<Entry>, lines: List<Line> }
 
-fn clashes_in(groups: [Group]) -> Map<Text, Clash> {
+fn billings_of(groups: [Group]) -> List<Billing> {
   var billings = List<Billing>()
   for group in groups {
     billings.push(Billing { entries: group.entries, schedule: Schedule.new(group.lines) })
   }
 
-  find_all(billings)
+  billings
 }
+
+fn clashes_in(groups: [Group]) -> Map<Text, Clash> { find_all(billings_of(groups)) }
 
 // An undated line, on a group that has one entry.
 fn charge(destination: Name, rate: Rate, digits: Prefix, start: Int, end: Int) -> Group {
@@ -113,4 +115,60 @@ test "with dated lines, a name clashes exactly when a call that it's billed for 
   }
 
   expect Set.of(clashes_in(drawn.map(group => group.built())).keys()) == expected
+}
+
+fn refused_in(groups: [Group], new_names: [Text]) -> List<Text> {
+  find_refusals(billings_of(groups), Set.of(new_names)).keys().sorted()
+}
+
+test "of new names that clash, the earlier is accepted, and a refused one holds up no other" {
+  groups = [
+    charge("Fixed", 0.01, "441", 1, 20),
+    charge("UK", 0.02, "44", 1, 20),
+    charge("Mobile", 0.03, "447", 1, 20),
+  ]
+  expect refused_in(groups, ["Fixed", "UK", "Mobile"]) == ["UK"]
+  expect refused_in(groups, ["UK", "Fixed", "Mobile"]) == ["Fixed", "Mobile"]
+
+  // The names that aren't new come before them all.
+  expect refused_in(groups, ["UK", "Fixed"]) == ["UK"]
+  expect refused_in(groups, ["Fixed"]) == ["Fixed"]
+}
+
+// Each group has up to four names. Those that have a turn are new, and the rest are mapped already.
+data Entered { group: DrawnGroup, turns: [u8?; 4] }
+
+test "new names are refused exactly as if each were tried in its turn" (drawn: List<Entered>) {
+  var groups = List<Group>(), turns = Map<Text, u8>()
+  for at, entered in drawn {
+    var group = entered.group.built()
+    for position, edit line in group.lines {
+      slot = entered.group.lines[position].name % 4
+      line.destination = "{at}.{slot}"
+      if entered.turns[slot] is some(turn) { turns[line.destination] = turn }
+    }
+
+    groups.push(group)
+  }
+
+  charges = groups.flat_map(
+    group => group.lines.flat_map(line => group.entries.map(entry => Charge { line, entry }))
+  )
+  var names = Set.of(charges.map(one => one.line.destination).filter(name => not turns.has(name)))
+  new_names = turns.keys().sorted_by(name => turns[name])
+  refusals = find_refusals(billings_of(groups), Set.of(new_names))
+  for name in new_names {
+    _ = names.add(name)
+    made = charges.filter(one => names.has(one.line.destination))
+    clashes = made.any(a => a.line.destination == name and made.any(b => conflict(a, b)))
+    expect refusals.has(name) == clashes
+    if clashes { names.swap_remove(name) }
+  }
+
+  for name, found in refusals {
+    rival = found.theirs.line.destination
+    expect turns.has(name) and found.ours.line.destination == name
+    expect charges.has(found.ours) and charges.has(found.theirs)
+    expect rival == name or names.has(rival)
+  }
 }

@@ -153,8 +153,7 @@ fn Findings.search_own(edit self, billings: [Billing], at: Size) {
   proved require @are_for(billings) and at < billings.size
   claim @are_for(billings) and @follow(old self) and @settle_own(billings[at])
 
-  ours = billings[at].schedule
-  if ours.lines.any(line => ours.rival(line.rate, line.span()) is not none) {
+  if billings[at].schedule.has_own_rivals() {
     meetings = own_meetings(billings[at].entries)
     @note(billings, at, :longer, at, meetings, days_of(meetings))
   }

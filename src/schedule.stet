@@ -77,6 +77,11 @@ pub fn Schedule.rival(self, rate: Rate, dates: Period) -> read Line? {
   if line.rate != rate and dates.start < line.span().end { line } else { none }
 }
 
+// Whether two of the lines bill different rates on one day.
+pub fn Schedule.has_own_rivals(self) -> Bool {
+  @lines.any(line => @rival(line.rate, line.span()) is not none)
+}
+
 // Whether the line is billed for the day, and so is one here at another rate.
 pub spec fn Schedule.opposes(self, line: Line, day: Date) -> Bool {
   line.span().covers(day)
