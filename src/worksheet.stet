@@ -1,5 +1,5 @@
 // An invoice and its mappings. This module decides which mappings are refused, and which have gaps.
-part gaps
+part gaps, map_together
 
 import time { Date }
 import ./clash { Billing, Charge, Clash, conflict, is_made }
@@ -8,6 +8,7 @@ import ./groups { Entry, Groups }
 import ./invoice { Line }
 import ./mapping_table { Table }
 import ./period { Period }
+import ./same_name
 import ./schedule { Schedule }
 
 // These stay the same while the program runs.
