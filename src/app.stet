@@ -35,7 +35,7 @@ fn find_first_lines(lines: [Line]) -> List<Size> {
   positions.values()
 }
 
-// Starts at the first name that's unmapped or has a gap. The invoice has to have a line.
+// The invoice has to have a line.
 pub fn App.new(take sheet: Worksheet) -> App {
   var app = App {
     search: Search.new(sheet.inputs.groups.keys()),
@@ -43,8 +43,13 @@ pub fn App.new(take sheet: Worksheet) -> App {
     sheet: Frozen.of(sheet),
   }
 
-  if not app.needs_attention(app.line()) { app.step_to_unmapped(:forward) }
+  app.selected_line = app.starting_line()
   app
+}
+
+// A run starts at the first name that's unmapped or has a gap, or else at the top.
+fn App.starting_line(self) -> Size {
+  @first_lines.value.first_where(row => @needs_attention(@lines()[row])) else 0
 }
 
 pub fn App.lines(self) -> [Line] { @sheet.inputs.lines }
@@ -127,6 +132,12 @@ pub fn App.unmap(edit self, table_path: Path) {
 
   name = @line().destination
   if @sheet.table.mappings.has(name) { @save_change(table_path, :unmap(name)) }
+}
+
+// Maps the names that have no mapping to groups of the same name, and goes to what's left to do.
+pub fn App.map_same_names(edit self, table_path: Path) {
+  @save_change(table_path, :map_same_names)
+  if @outcome is some(:saved(_)) { @selected_line = @starting_line() }
 }
 
 fn App.save_change(edit self, table_path: Path, change: Change) {

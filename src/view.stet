@@ -8,7 +8,7 @@ import ./app { App, Direction, Outcome }
 import ./groups { Entry }
 import ./invoice { Line, rate_text }
 import ./period
-import ./worksheet { Status }
+import ./worksheet { Status, Tally }
 
 const plain = Style {}
 const muted = Style { dim: true }
@@ -44,6 +44,7 @@ pub fn show(edit app: App, table_path: Path) {
   if ui.is_pressed(:tab, help: "next unmapped") { app.step_to_unmapped(:forward) }
   if ui.is_pressed(:tab, mods: :shift) { app.step_to_unmapped(:backward) }
   if ui.is_pressed(:char('x'), mods: :ctrl, help: "unmap") { app.unmap(table_path) }
+  if ui.is_pressed(:char('n'), mods: :ctrl, help: "same names") { app.map_same_names(table_path) }
   if ui.is_pressed(:char('q'), mods: :ctrl, help: "quit") { ui.quit() }
   ui.key_help()
 }
@@ -199,9 +200,16 @@ fn outcome_message(app: App, outcome: Outcome) {
     :saved(:removed(group)) => ui.text("The mapping to \"{group}\" is removed.", style: good)
     :saved(:already_removed) =>
       ui.text("Another run has already removed that mapping.", style: good)
+    :saved(:same_names_mapped(tally)) => tally_message(tally)
     :refused(clash) => ui.text("Refused. {clash.explanation()}", style: bad)
     :not_saved(reason) => ui.text("Couldn't save the change: {reason}", style: bad)
   }
+}
+
+fn tally_message(tally: Tally) {
+  ui.text("Names mapped to a group of the same name: {tally.count}.", style: good)
+  clash = tally.first_refusal else return
+  ui.text("\"{clash.ours.line.destination}\" is refused. {clash.explanation()}", style: bad)
 }
 
 fn status_message(app: App) {

@@ -11,6 +11,7 @@ const up = "\x1b[A"
 const down = "\x1b[B"
 const escape = "\x1b"
 const ctrl_x = "\x18"
+const ctrl_n = "\x0e"
 const shift_tab = "\x1b[Z"
 const page_down = "\x1b[6~"
 
@@ -18,7 +19,7 @@ const uk: (Text, Text) = ("UK Mob", "United Kingdom Mobile")
 const o2: (Text, Text) = ("UK Mob O2", "United Kingdom O2")
 const france: (Text, Text) = ("FR Fix", "France Fixed")
 
-type Picker { app: App, session: ui.Session }
+type Picker { app: App, session: ui.Session, table_path: Path = "table.json" }
 
 fn Picker.new(saved: [(Text, Text)] = [], size: (Int, Int) = (80, 24)) -> Picker {
   Picker { app: App.new(sheet_for(invoice_csv, saved)), session: ui.Session.new(size) }
@@ -35,7 +36,7 @@ fn Picker.dated(rows: [Str], saved: [(Text, Text)] = []) -> Picker {
 fn Picker.draw(edit self, keys: Str) -> Text {
   @session.send_keys(keys)
   frame = @session.render((edit provider) => with ui.View = edit provider {
-    show(edit @app, "table.json")
+    show(edit @app, @table_path)
   })
 
   frame.text()
@@ -312,6 +313,113 @@ test "a mapping that can't be saved isn't shown as made, and can be tried again"
   expect screen.contains("Couldn't save") and screen.contains("0 of 3 mapped")
   Fs.free_bytes = 1_000_000
   expect picker.press("\r").contains("1 of 3 mapped")
+}
+
+const own_groups_csv = """
+  group,prefix,start,end
+  Perú Lima,511,2026-01-01,2028-01-01
+  France Fixed,331,2026-01-01,2028-01-01
+  Chile Mobile,569,2027-01-15,2028-01-01
+  Spain Mobile,346,2026-01-01,2028-01-01
+  SPAIN MOBILE,347,2026-01-01,2028-01-01
+  """
+
+const two_same_names = "PERU - LIMA,0.0085\nUK Mob,0.012\nFrance Fixed,0.004"
+const lima: (Text, Text) = ("PERU - LIMA", "Perú Lima")
+
+fn Picker.with_own_groups(rows: Str, saved: [(Text, Text)] = []) -> Picker {
+  Picker.of(sheet_for("destination,rate\n{rows}", saved, own_groups_csv))
+}
+
+fn tally_words(count: Int) -> Text { "Names mapped to a group of the same name: {count}." }
+
+test "the key help has Ctrl-N, and all of it fits" {
+  var picker = Picker.new()
+  screen = picker.press(each("", "uk"))
+  expect screen.contains("ctrl+n same names") and screen.contains("ctrl+q quit")
+}
+
+test "Ctrl-N maps names to groups of the same name, and then has none left to map" {
+  var picker = Picker.with_own_groups(two_same_names)
+  expect picker.press("").contains("Invoice: 0 of 3 mapped") and not Fs.files.has("table.json")
+  for count in [2, 0] {
+    screen = picker.press(ctrl_n)
+    expect screen.contains(tally_words(count)) and screen.contains("Invoice: 2 of 3 mapped")
+    expect picker.go("") == "UK Mob"
+    expect table_file.load("table.json") == table_of([lima, ("France Fixed", "France Fixed")])
+  }
+}
+
+test "Ctrl-N leaves names that are only like a group's" {
+  var picker =
+    Picker.with_own_groups("Lima Peru,0.01\nPeruLima,0.01\nFrance,0.01\nFrance Fixed 2,0.01")
+  screen = picker.press(ctrl_n)
+  expect screen.contains(tally_words(0)) and screen.contains("Invoice: 0 of 4 mapped")
+}
+
+test "Ctrl-N chooses among several groups only by the exact spelling" {
+  var picker = Picker.with_own_groups("SPAIN MOBILE,0.02\nspain-mobile,0.02")
+  expect picker.press(ctrl_n).contains(tally_words(1)) and picker.go("") == "spain-mobile"
+  expect table_file.load("table.json") == table_of([("SPAIN MOBILE", "SPAIN MOBILE")])
+}
+
+test "Ctrl-N keeps saved mappings, and clears what's typed" {
+  saved: List<(Text, Text)> = [("France Fixed", "Spain Mobile"), ("Perú Lima", "Gone")]
+  var picker =
+    Picker.with_own_groups("Chile Mobile,0.03\nFrance Fixed,0.004\nPerú Lima,0.0085", saved)
+  screen = picker.press("fra{ctrl_n}")
+  expect screen.contains(tally_words(1)) and screen.contains("type part of its name")
+  expect screen.contains("Perú Lima 0.0085 (missing) Gone") and picker.go("") == "Perú Lima"
+  expect table_file.load("table.json") == table_of(saved + [("Chile Mobile", "Chile Mobile")])
+}
+
+test "Ctrl-N counts names and not lines, and stops at a gap" {
+  rows = """
+    France Fixed,0.004,2027-01-01,2027-01-15
+    France Fixed,0.005,2027-01-15,2027-02-01
+    Chile Mobile,0.03,2027-01-01,2027-02-01
+    """
+  var picker = Picker.of(sheet_for(dated_header + rows, [], own_groups_csv))
+  screen = picker.press(ctrl_n)
+  expect screen.contains("Invoice: 2 of 2 mapped, 1 with a gap") and picker.go("") == "Chile Mobile"
+  expect screen.contains(tally_words(2))
+  expect screen.contains(`"Chile Mobile" is billed from 2027-01-01 until 2027-01-15`)
+}
+
+test "if Ctrl-N can't save, it maps nothing, and leaves the search and the selection" {
+  (keys, typed, row) = each(("", "", 0), ("{down}fra", "fra", 1))
+  var picker = Picker.with_own_groups(two_same_names)
+  picker.table_path = "lost/table.json"
+  screen = picker.press(keys + ctrl_n)
+  expect screen.contains("Couldn't save the change") and screen.contains("Invoice: 0 of 3 mapped")
+  expect not screen.contains("Names mapped")
+  expect picker.app.search.typed == typed and picker.app.selected_line == row
+}
+
+test "Ctrl-N goes back to the top when nothing is left to do" {
+  var picker = Picker.with_own_groups("PERU - LIMA,0.0085\nFrance Fixed,0.004")
+  expect picker.row(down) == 1 and picker.row(ctrl_n) == 0
+}
+
+test "Ctrl-N neither replaces nor counts a mapping that another run has just saved" {
+  var picker = Picker.with_own_groups(two_same_names)
+  var other = Picker.with_own_groups(two_same_names)
+  _ = other.press("{shift_tab}chile\r")
+  expect picker.press(ctrl_n).contains(tally_words(1))
+  expect table_file.load("table.json") == table_of([lima, ("France Fixed", "Chile Mobile")])
+}
+
+test "Ctrl-N refuses a name that would clash, and names both prefixes and the shared dates" {
+  var picker = Picker.dated(["MOBILE,0.012,,", "o2,0.0145,,", "Lima,0.0085,,"])
+  screen = picker.press(ctrl_n)
+  expect screen.contains(
+    tally_words(2)
+      + ` "o2" is refused.`
+      + " Prefixes 447802 and 447 overlap from 2027-01-15 until 2028-01-01 (not included)."
+      + ` 447802 is 0.0145 under "o2", but 447 is 0.012 under "MOBILE".`
+  )
+  expect screen.contains("o2 0.0145 (unmapped)") and picker.go("") == "o2"
+  expect table_file.load("table.json") == table_of([("MOBILE", "Mobile"), ("Lima", "Lima")])
 }
 
 test "a refusal is shown in full when the names are long" {

@@ -208,10 +208,10 @@ pub fn Worksheet.unmap(edit self, name: Str) {
 }
 
 // This is data and not a closure, so that the claims on saving can say what it does.
-pub type Change = map(name: Text, group: Text) | unmap(name: Text)
+pub type Change = map(name: Text, group: Text) | unmap(name: Text) | map_same_names
 
 // What a change did to the table, which another run may have changed first.
-pub type Effect = mapped | removed(group: Text) | already_removed
+pub type Effect = mapped | removed(group: Text) | already_removed | same_names_mapped(Tally)
 
 pub spec fn Worksheet.refuses(self, change: Change) -> Bool {
   change is :map(name, group) and @would_conflict(name, group)
@@ -260,5 +260,6 @@ pub fn Worksheet.apply(edit self, change: Change) -> Effect {
       @unmap(name)
       if earlier_group is some(group) { :removed(group) } else { :already_removed }
     }
+    :map_same_names => :same_names_mapped(@map_same_names())
   }
 }
