@@ -13,8 +13,14 @@ import ./view
 with Fs, Disk, FileInfo, FileControl = FakeDisk.new()
 
 // There are few of each thing, so that they often meet.
-type Name = ann | bo | cy | di
 type Group = red | redder | blue | gone  // The last isn't in the groups' file.
+
+table Name | text: Str | same_group: Group? {
+  ann      | "ann"     | none
+  red      | "red"     | :red
+  loud_red | "RED"     | :red
+  blue     | "-Blúe"   | :blue
+}
 
 table Price | text: Str {
   low       | "0.01"
@@ -66,7 +72,7 @@ fn Bill.shown_rate(self) -> Str {
 }
 
 fn Bill.words(self) -> Text {
-  "{@range.digits.text} is {@line.price.text} under \"{@line.name}\""
+  "{@range.digits.text} is {@line.price.text} under \"{@line.name.text}\""
 }
 
 // What one analyst knows: the files as they were read, and the table as it was last seen.
@@ -125,6 +131,8 @@ fn Desk.is_done(self, name: Name) -> Bool { not @status(name).starts_with("(") }
 
 // In the order of their first lines.
 fn Desk.names(self) -> List<Name> { Set.of(@lines.map(line => line.name)).keys() }
+
+fn Desk.starting_row(self) -> Size { @lines.find_where(line => not @is_done(line.name)) else 0 }
 
 // Looks from a row's name round the others, by steps of 1 or -1.
 fn Desk.next_unmapped(self, row: Size, step: Int) -> Size {
@@ -186,7 +194,7 @@ type Analyst { desk: Desk, run: Run, screen: Screen }
 fn Analyst.new(groups: Groups, invoice: Invoice, mappings: Mappings) -> Analyst {
   var invoice_text = "destination,rate,start,end\n", groups_text = "group,prefix,start,end\n"
   for line in invoice {
-    invoice_text.add("{line.name},{line.price.text},{line.dates(",")}\n")
+    invoice_text.add("{line.name.text},{line.price.text},{line.dates(",")}\n")
   }
 
   for group in known_groups {
@@ -200,7 +208,7 @@ fn Analyst.new(groups: Groups, invoice: Invoice, mappings: Mappings) -> Analyst 
   var run = Run { app: App.new(sheet), session: ui.Session.new((80, 24)) }
   screen = run.press("")
   desk = Desk { groups, lines: Set.of(invoice).keys(), mappings }
-  expect screen.selected_row == (desk.lines.find_where(line => not desk.is_done(line.name)) else 0)
+  expect screen.selected_row == desk.starting_row()
   Analyst { desk, run, screen }
 }
 
@@ -215,7 +223,9 @@ fn Analyst.check_screen(self) {
   gap_words = if gaps > 0 { ", {gaps} with a gap" } else { "" }
   expect @screen.title.contains(" {mapped} of {names.size} mapped{gap_words} ")
   expect @screen.rows == @desk.lines.map(
-    line => squeezed("{line.name} {line.price.text} {line.dates(" ")} {@desk.status(line.name)}")
+    line => squeezed(
+      "{line.name.text} {line.price.text} {line.dates(" ")} {@desk.status(line.name)}"
+    )
   )
 
   name = @line().name
@@ -236,7 +246,7 @@ fn Analyst.check_screen(self) {
     group = @desk.mappings[name]
     gap = @desk.gap(name, group) else panic("it has one")
     expect @screen.message.ends_with(
-      "\"{name}\" is billed from {dates[gap.start]} until {dates[gap.end]} (not included),"
+      "\"{name.text}\" is billed from {dates[gap.start]} until {dates[gap.end]} (not included),"
         + " when \"{group}\" has no prefix."
     )
   } else {
@@ -245,7 +255,7 @@ fn Analyst.check_screen(self) {
 
   if @screen.message.starts_with("Enter maps") {
     expect @screen.selected_group is some(group)
-      and @screen.message == "Enter maps \"{name}\" to \"{group}\"."
+      and @screen.message == "Enter maps \"{name.text}\" to \"{group}\"."
   }
 }
 
@@ -290,6 +300,35 @@ fn Analyst.unmap(edit self, edit file: Mappings) {
   @desk.mappings = file
 }
 
+// Each name that the file lacks is tried on its own group, one after another.
+fn Analyst.map_same_names(edit self, edit file: Mappings) {
+  @press("\x0e")
+  @desk.mappings = file
+  var count = 0, refused = List<Name>()
+  for name in @desk.names().filter(name => not file.has(name)) {
+    @desk.mappings[name] = name.same_group else continue
+    if @desk.refusals(name).is_empty() {
+      count += 1
+    } else {
+      @desk.mappings.swap_remove(name)
+      refused.push(name)
+    }
+  }
+
+  file = copy @desk.mappings
+  expect not @screen.is_searching and @screen.selected_row == @desk.starting_row()
+  tally = "Names mapped to a group of the same name: {count}."
+  expect @screen.message.starts_with(tally)
+  if refused.first() is some(name) {
+    var proposed = copy @desk
+    proposed.mappings[name] = name.same_group else panic("it was tried")
+    expect proposed.refusals(name)
+      .any(refusal => @screen.message.starts_with("{tally} \"{name.text}\" is refused. {refusal}"))
+  } else {
+    expect not @screen.message.contains("refused")
+  }
+}
+
 table Key   | bytes: Str {
   space     | " "
   letter    | "r"
@@ -305,6 +344,7 @@ type Action =
   | map_to(Group)
   | map_next_to(Group)
   | map_to_second_match
+  | map_same_names
   | enter
   | unmap
   | next
@@ -329,6 +369,7 @@ fn Analyst.act(edit self, action: Action, edit file: Mappings) {
       expect @screen.selected_group == :redder
       @enter(edit file)
     }
+    :map_same_names => @map_same_names(edit file)
     :enter => @enter(edit file)
     :unmap => @unmap(edit file)
     :next => @go_to_unmapped("\t", 1)
@@ -339,7 +380,7 @@ fn Analyst.act(edit self, action: Action, edit file: Mappings) {
 }
 
 fn as_table(mappings: Mappings) -> mapping_table.Table {
-  table_of(mappings.map((name, group) => ("{name}", "{group}")))
+  table_of(mappings.map((name, group) => ("{name.text}", "{group}")))
 }
 
 type Turns = List<(Bool, Action)> where it.size <= 25

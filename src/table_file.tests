@@ -1,7 +1,7 @@
 import json
 import system { FakeDisk }
 import tasks
-import ./samples { invoice_csv, sheet_for, table_of }
+import ./samples { changing_groups_csv, invoice_csv, sheet_for, table_of }
 
 with Fs, Disk, FileInfo, FileControl = FakeDisk.new()
 
@@ -76,6 +76,31 @@ test "runs that save at once lose nothing, and only one of two that clash is acc
 
   expect accepted[0] != accepted[1] and accepted[2]
   expect load("table.json") == table_of([if accepted[0] { uk } else { o2 }, france])
+}
+
+test "runs that map the same names at once count each mapping once, and replace none" {
+  effects = simulate(only: [], () => tasks.map_index(3, run => {
+    var sheet = sheet_for("destination,rate\nMOBILE,1\nLIMA,2\no2,3\n", [], changing_groups_csv)
+    change("table.json", edit sheet, if run == 0 { :map("LIMA", "Gone") } else { :map_same_names })
+  }))
+
+  // LIMA is counted only if one of them came before the run that maps it by hand.
+  counts = effects.filter_map(effect => if effect is :same_names_mapped(tally) {
+    tally.count
+  } else {
+    none
+  })
+
+  expect counts.sorted() == [0, 1] or counts.sorted() == [0, 2]
+  expect load("table.json") == table_of([("MOBILE", "Mobile"), ("LIMA", "Gone")])
+}
+
+test "a power cut leaves all the same names mapped, or none" {
+  var sheet = sheet_for("destination,rate\nMOBILE,1\nLIMA,2\n", [], changing_groups_csv)
+  Disk.power_loss_after = each(0..15)
+  _ = change("table.json", edit sheet, :map_same_names) catch _ {}
+  Disk.restart(each(0..10))
+  expect [sheet.table, table_of([("MOBILE", "Mobile"), ("LIMA", "Lima")])].has(load("table.json"))
 }
 
 test "whichever step of a save fails, no other mapping is lost, and it can be tried again" {

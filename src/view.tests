@@ -532,6 +532,7 @@ table Step        | keys: Str {
   page_up         | "\x1b[5~"
   page_down       | "\x1b[6~"
   unmap           | "\x18"
+  map_same_names  | "\x0e"
 }
 
 type Steps = List<Step> where it.size <= 25
