@@ -56,17 +56,19 @@ data Contest {
   waiting: List<List<Line>>,
 }
 
-// Refuses the waiting names that clash with these lines, which are accepted.
-fn Contest.rule_out(edit self, ours: Schedule, overlaps: Overlaps) {
+// Refuses the waiting names that clash with our lines, which are accepted. Those in our own billing
+// will find that out for themselves.
+fn Contest.rule_out(edit self, at: Size, ours: Schedule, overlaps: Overlaps) {
   for other, overlap in overlaps {
-    var has_refused = false
+    if other == at { continue }
+    earlier_count = @refused.size
     for line in @waiting[other] {
-      found = overlap.clash_of(line, ours) else continue
-      if not @accepted.has(line.destination) { @refused[line.destination] = found }
-      has_refused = true
+      if overlap.clash_of(line, ours) is some(found) and not @accepted.has(line.destination) {
+        @refused[line.destination] = found
+      }
     }
 
-    if has_refused {
+    if @refused.size > earlier_count {
       @waiting[other].retain(line => not @refused.has(line.destination))
     }
   }
@@ -84,7 +86,7 @@ fn Contest.decide(edit self, name: Str, at: Size, ours: Schedule, overlaps: Over
 
   _ = @accepted.add(name)
   @kept[at].extend(ours.lines)
-  @rule_out(ours, overlaps)
+  @rule_out(at, ours, overlaps)
 }
 
 // A name's lines, and the position of the billing that has them.
@@ -119,7 +121,11 @@ pub fn find_refusals(billings: [Billing], new_names: Set<Text>) -> Map<Text, Cla
 
   for at in 0..billings.size {
     if contest.kept[at].is_empty() { continue }
-    contest.rule_out(Schedule.new(contest.kept[at]), find_overlaps(billings, index, tariffs, at))
+    contest.rule_out(
+      at,
+      Schedule.new(contest.kept[at]),
+      find_overlaps(billings, index, tariffs, at),
+    )
   }
 
   // Thousands of names may share a group, whose overlaps are then worked out once.
