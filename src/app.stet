@@ -136,6 +136,15 @@ pub fn App.unmap(edit self, table_path: Path) {
 
 // Maps the names that have no mapping to groups of the same name, and goes to what's left to do.
 pub fn App.map_same_names(edit self, table_path: Path) {
+  claim App.save_change.calls.size == 1
+  claim before App.save_change(_, path, change) { path == table_path and change == :map_same_names }
+
+  // The tally that's shown is that of the table that was saved.
+  claim (@outcome is some(:saved(_))) == (table_file.change returned _)
+  claim every table_file.change(_, saved, _) returned effect {
+    identical(@sheet.value, saved) and @outcome == :saved(effect)
+  }
+
   @save_change(table_path, :map_same_names)
   if @outcome is some(:saved(_)) { @selected_line = @starting_line() }
 }

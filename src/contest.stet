@@ -12,7 +12,17 @@ data Overlap { meetings: Meetings, days: Days }
 // One billing's overlaps, by the other's position, which may be its own.
 type Overlaps = Map<Size, Overlap>
 
+spec fn are_overlaps_of(overlaps: Overlaps, billings: [Billing], at: Size) -> Bool {
+  at < billings.size and every other, overlap in overlaps {
+    other < billings.size
+      and are_between(overlap.meetings, billings[at].entries, billings[other].entries)
+  }
+}
+
 fn find_overlaps(billings: [Billing], index: Index, tariffs: [Size], at: Size) -> Overlaps {
+  proved require at < billings.size and is_true_of(index, billings) and lists_all(index, billings)
+  claim are_overlaps_of(result, billings, at)
+
   // If its own lines never differ on a day, nor do those of a billing with the same tariff.
   has_rivals = billings[at].schedule.has_own_rivals()
   var met = find_meetings(
@@ -25,19 +35,42 @@ fn find_overlaps(billings: [Billing], index: Index, tariffs: [Size], at: Size) -
 
   var overlaps = Overlaps()
   for other, meetings in met {
+    invariant are_overlaps_of(overlaps, billings, at)
+
     overlaps[other] = Overlap { days: days_of(meetings), meetings }
   }
 
   overlaps
 }
 
+// Whether the charges are on the two sides of one of the meetings.
+spec fn Overlap.joins(self, longer: Charge, shorter: Charge) -> Bool {
+  any _, meeting in @meetings {
+    meeting.longer == longer.entry and meeting.shorter == shorter.entry
+  }
+}
+
 // Returns a clash between a line on the shorter side and one on the longer.
 fn Overlap.clash_of(self, line: Line, longer: Schedule) -> Clash? {
+  proved require every dates, meeting in @meetings { meeting.lasts(dates) }
+  claim if result is some(found) {
+    found.ours.line == line
+      and longer.lines.has(found.theirs.line)
+      and @joins(found.theirs, found.ours)
+  }
+
   if longer.has_rival(line, @days) { first_clash(line, :shorter, longer, @meetings) } else { none }
 }
 
 // Returns a clash between one of our lines, on the longer side, and one of theirs.
 fn Overlap.obstacle(self, ours: Schedule, theirs: [Line]) -> Clash? {
+  proved require every dates, meeting in @meetings { meeting.lasts(dates) }
+  claim if result is some(found) {
+    ours.lines.has(found.ours.line)
+      and theirs.has(found.theirs.line)
+      and @joins(found.ours, found.theirs)
+  }
+
   for line in theirs {
     if @clash_of(line, ours) is some(found) {
       return Clash { ours: found.theirs, theirs: found.ours }
@@ -47,23 +80,70 @@ fn Overlap.obstacle(self, ours: Schedule, theirs: [Line]) -> Clash? {
   none
 }
 
-// For each billing, `kept` has the accepted names' lines, and `waiting` those that may be ruled
-// out.
 data Contest {
-  accepted: Set<Text>,
+  unaccepted: Set<Text>,  // the names that are refused, or haven't had their turn
   refused: Map<Text, Clash>,
-  kept: List<List<Line>>,
-  waiting: List<List<Line>>,
+  kept: List<List<Line>>,     // each billing's lines whose names are accepted
+  waiting: List<List<Line>>,  // each billing's lines that may still be ruled out
+}
+
+// A name is refused only for a clash with itself, or with a name that's accepted.
+spec fn Contest.has_reasons(self, billings: [Billing]) -> Bool {
+  every name, found in @refused {
+    rival = found.theirs.line.destination
+    @unaccepted.has(name)
+      and found.is_for(name, billings)
+      and (rival == name or not @unaccepted.has(rival))
+  }
+}
+
+spec fn Contest.has_accepted(self, lines: [Line], billing: Billing) -> Bool {
+  every line in lines {
+    billing.schedule.lines.has(line) and not @unaccepted.has(line.destination)
+  }
+}
+
+spec fn Contest.is_for(self, billings: [Billing]) -> Bool {
+  @kept.size == billings.size
+    and @waiting.size == billings.size
+    and @has_reasons(billings)
+    and every at, billing in billings {
+      @has_accepted(@kept[at], billing)
+        and every line in @waiting[at] { billing.schedule.lines.has(line) }
+    }
+}
+
+fn Contest.new(billings: [Billing], new_names: Set<Text>) -> Contest {
+  claim result.is_for(billings) and identical(result.unaccepted, new_names)
+
+  Contest {
+    unaccepted: new_names,
+    refused: Map(),
+    kept: billings.map(
+      billing => billing.schedule.lines.filter(line => not new_names.has(line.destination))
+    ),
+    waiting: billings.map(
+      billing => billing.schedule.lines.filter(line => new_names.has(line.destination))
+    ),
+  }
 }
 
 // Refuses the waiting names that clash with our lines, which are accepted. Those in our own billing
 // will find that out for themselves.
-fn Contest.rule_out(edit self, at: Size, ours: Schedule, overlaps: Overlaps) {
+fn Contest.rule_out(edit self, billings: [Billing], at: Size, ours: Schedule, overlaps: Overlaps) {
+  proved require @is_for(billings) and are_overlaps_of(overlaps, billings, at)
+  proved require @has_accepted(ours.lines, billings[at])
+  claim @is_for(billings) and identical(@unaccepted, old @unaccepted)
+
   for other, overlap in overlaps {
+    invariant @is_for(billings)
+
     if other == at { continue }
     earlier_count = @refused.size
     for line in @waiting[other] {
-      if overlap.clash_of(line, ours) is some(found) and not @accepted.has(line.destination) {
+      invariant @has_reasons(billings)
+
+      if overlap.clash_of(line, ours) is some(found) and @unaccepted.has(line.destination) {
         @refused[line.destination] = found
       }
     }
@@ -74,68 +154,90 @@ fn Contest.rule_out(edit self, at: Size, ours: Schedule, overlaps: Overlaps) {
   }
 }
 
-// Accepts or refuses a name, whose lines are `ours`, in the billing at `at`.
-fn Contest.decide(edit self, name: Str, at: Size, ours: Schedule, overlaps: Overlaps) {
-  for other, overlap in overlaps {
-    own_clash = if other == at { overlap.obstacle(ours, ours.lines) } else { none }
-    if (own_clash else overlap.obstacle(ours, @kept[other])) is some(found) {
-      @refused[name] = found
-      return
-    }
-  }
-
-  _ = @accepted.add(name)
-  @kept[at].extend(ours.lines)
-  @rule_out(at, ours, overlaps)
-}
-
 // A name's lines, and the position of the billing that has them.
 data Entrant { at: Size, lines: List<Line> }
 
+spec fn Entrant.is_for(self, name: Str, billings: [Billing]) -> Bool {
+  @at < billings.size and every line in @lines {
+    line.destination == name and billings[@at].schedule.lines.has(line)
+  }
+}
+
 fn entrants_by_name(billings: [Billing]) -> Map<Text, Entrant> {
+  claim every name, entrant in result { entrant.is_for(name, billings) }
+
   var entrants = Map<Text, Entrant>()
   for at, billing in billings {
-    for line in billing.schedule.lines {
-      entrants.get_or_insert(line.destination, Entrant { at, lines: [] }).lines.push(line)
+    for name, lines in billing.schedule.lines.group_by(line => line.destination) {
+      entrants[name] = Entrant { at, lines }
     }
   }
 
   entrants
 }
 
+// Accepts or refuses a name that hasn't been ruled out.
+fn Contest.decide(edit self, billings: [Billing], name: Str, entrant: Entrant, overlaps: Overlaps) {
+  proved require @is_for(billings) and are_overlaps_of(overlaps, billings, entrant.at)
+  proved require entrant.is_for(name, billings) and @unaccepted.has(name) and not @refused.has(name)
+  claim @is_for(billings)
+  claim every other: Text {
+    other == name or @unaccepted.has(other) == (old @unaccepted).has(other)
+  }
+
+  ours = Schedule.new(entrant.lines)
+  for other, overlap in overlaps {
+    own_clash = if other == entrant.at { overlap.obstacle(ours, ours.lines) } else { none }
+    if (own_clash else overlap.obstacle(ours, @kept[other])) is some(found) {
+      @refused[name] = found
+      return
+    }
+  }
+
+  @unaccepted.swap_remove(name)
+  @kept[entrant.at].extend(ours.lines)
+  @rule_out(billings, entrant.at, ours, overlaps)
+}
+
 // Takes the new names in order, and returns a clash for each that has to be refused. The billings'
 // other names are mapped already, and stay so.
 pub fn find_refusals(billings: [Billing], new_names: Set<Text>) -> Map<Text, Clash> {
-  (index, tariffs) = (index_by_prefix(billings), number_tariffs(billings))
-  entrants = entrants_by_name(billings)
-  var contest = Contest {
-    accepted: Set.of(entrants.keys()).difference(new_names),
-    refused: Map(),
-    kept: billings.map(
-      billing => billing.schedule.lines.filter(line => not new_names.has(line.destination))
-    ),
-    waiting: billings.map(
-      billing => billing.schedule.lines.filter(line => new_names.has(line.destination))
-    ),
+  // No name is refused for a clash that's made up, or for one with another that's refused.
+  claim every name, found in result {
+    rival = found.theirs.line.destination
+    new_names.has(name)
+      and found.is_for(name, billings)
+      and (rival == name or not result.has(rival))
   }
 
+  (index, tariffs) = (index_by_prefix(billings), number_tariffs(billings))
+  var contest = Contest.new(billings, new_names)
   for at in 0..billings.size {
+    invariant contest.is_for(billings) and identical(contest.unaccepted, new_names)
+
     if contest.kept[at].is_empty() { continue }
-    contest.rule_out(
-      at,
-      Schedule.new(contest.kept[at]),
-      find_overlaps(billings, index, tariffs, at),
-    )
+    overlaps = find_overlaps(billings, index, tariffs, at)
+    contest.rule_out(billings, at, Schedule.new(contest.kept[at]), overlaps)
   }
 
   // Thousands of names may share a group, whose overlaps are then worked out once.
   var shared = Map<Size, Overlaps>()
+  entrants = entrants_by_name(billings)
   for name in new_names {
+    invariant contest.is_for(billings)
+    invariant every left in contest.unaccepted { new_names.has(left) }
+    invariant every later in new_names {
+      if _rest.has(later) { contest.unaccepted.has(later) }
+    }
+
+    invariant every at, overlaps in shared { are_overlaps_of(overlaps, billings, at) }
+
     if contest.refused.has(name) { continue }
-    Entrant { at, lines } = entrants.get(name) else panic("each new name has a billing")
+    entrant = entrants.get(name) else panic("each new name has a billing")
+    at = entrant.at
     if not shared.has(at) { shared[at] = find_overlaps(billings, index, tariffs, at) }
-    contest.decide(name, at, Schedule.new(lines), shared[at])
-    if lines.size == billings[at].schedule.lines.size { shared.swap_remove(at) }
+    contest.decide(billings, name, entrant, shared[at])
+    if entrant.lines.size == billings[at].schedule.lines.size { shared.swap_remove(at) }
   }
 
   contest.refused

@@ -9,6 +9,36 @@ Table is Json { is_saved = true }
 
 pub fn Table.new() -> Table { Table { mappings: Map() } }
 
+pub fn Table.with_all(self, added: Map<Text, Text>) -> Table {
+  claim every name: Text {
+    result.mappings.get(name) == (added.get(name) else @mappings.get(name))
+  }
+
+  var mappings = copy @mappings
+  for name, group in added {
+    invariant every known: Text {
+      mappings.get(known)
+        == if added.has(known) and not _rest.has(known) {
+          added.get(known)
+        } else {
+          @mappings.get(known)
+        }
+    }
+
+    mappings[name] = group
+  }
+
+  Table { mappings }
+}
+
+pub fn Table.only(self, is_kept: fn(Text) -> Bool) -> Table {
+  claim every name: Text {
+    result.mappings.get(name) == if is_kept(name) { @mappings.get(name) } else { none }
+  }
+
+  Table { mappings: @mappings.filter((name, _) => is_kept(name)) }
+}
+
 // Whether a file with these bytes holds this table.
 pub spec fn is_saved_as(table: Table, saved: [u8]) -> Bool {
   is_utf8(json.unmarked(saved)) and json.means_as_saved(json.unmarked(saved), table)

@@ -242,6 +242,7 @@ pub spec fn Worksheet.is_result_of(
     (:unmap(name), :already_removed) => not before.table.mappings.has(name)
       and not @table.mappings.has(name)
       and @differs_only_in(before, name)
+    (:map_same_names, :same_names_mapped(tally)) => @has_same_names_mapped(before, tally)
     else => false
   }
 }
