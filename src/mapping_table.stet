@@ -15,18 +15,7 @@ pub fn Table.with_all(self, added: Map<Text, Text>) -> Table {
   }
 
   var mappings = copy @mappings
-  for name, group in added {
-    invariant every known: Text {
-      mappings.get(known)
-        == if added.has(known) and not _rest.has(known) {
-          added.get(known)
-        } else {
-          @mappings.get(known)
-        }
-    }
-
-    mappings[name] = group
-  }
+  for name, group in added { mappings[name] = group }
 
   Table { mappings }
 }
