@@ -36,6 +36,16 @@ stop at it as at an unmapped name. The message gives the first such run of days:
     "Peru" is billed from 2027-01-20 until 2027-01-25 (not included), when "Lima"
     has no prefix.
 
+## Same names
+Ctrl-N maps each name that has no saved mapping to the group of the same name, and saves them
+together. Two names are the same if they have the same words in the same order, ignoring case and
+accents. Spaces and hyphens part the words, so `PERU - LIMA` is the same as `Perú Lima`. If several
+groups are the same as a name, it takes the one that's spelt exactly like it, or else none.
+
+A name that would clash is refused as usual, and stays unmapped. Of two new names that clash with
+each other, the earlier on the invoice is mapped. The message gives the number that were mapped, and
+the first refusal. What's typed is cleared, and the selection goes where a new run would start.
+
 ## Keys
 The screen is laid out for 80 columns by 24 rows, or more. A name, a prefix or a rate that doesn't
 fit on its row wraps onto the next. A name of over 100 characters may need a larger screen.
@@ -49,6 +59,7 @@ fit on its row wraps onto the next. A name of over 100 characters may need a lar
 | Page Up, Page Down | Scroll the group's prefixes |
 | Escape | Clears what's typed |
 | Ctrl-X | Removes the name's mapping |
+| Ctrl-N | Maps names that have no saved mapping to the groups of the same name |
 | Ctrl-Q | Quits |
 
 ## What's proved
@@ -65,6 +76,10 @@ fit on its row wraps onto the next. A name of over 100 characters may need a lar
 - A mapped name's status has a gap exactly when one of its dated lines covers a day on which its
   group has no prefix. The gap's dates are the earliest unbroken run of such days, whole.
 - Mapping or unmapping a name changes no other name's mapping, and a refusal changes none.
+- Ctrl-N maps a name only to its group of the same name, and changes or removes no mapping. Its
+  count is the number of mappings that it added. It leaves a name that has such a group only if that
+  would clash in the table that it saves. Splitting a name into words and ignoring their case and
+  accents are only tested, and so is which of two new names that clash is mapped.
 - The text that a table is saved as reads back as the same table. A file that can't be read is never
   taken for an empty table.
 - A change is checked against what the file holds at that moment. What's handed over to be written
@@ -79,14 +94,15 @@ rule out a panic.
 
 ## What's checked as it runs
 - A prefix is digits, a period ends after it starts, and a name isn't blank.
+- No mapping that Ctrl-N adds gives a call two rates. The proved search checks them before the save.
 - The selected row exists, and so does the group whose prefixes are shown.
 
 ## What's only tested
 - Reading the CSV files, and finding groups by name.
 - The screen and its keys, including that the highlighted name and group are the ones that get
-  mapped, the heading's counts, a gap's words and `not billed`. src/model.tests has two analysts
-  press random keys on generated invoices, and compares both screens and the file with a plain
-  model after each step.
+  mapped, the heading's counts, Ctrl-N's message, a gap's words and `not billed`. src/model.tests
+  has two analysts press random keys on generated invoices, and compares both screens and the file
+  with a plain model after each step.
 - That names, prefixes, rates and dates aren't cut short at 80 columns.
 - That a change which was written stays on the disk: after a kill, a power cut, a full or failing
   disk, and with several runs at once.
@@ -94,3 +110,6 @@ rule out a panic.
   Timed by hand, a mapping takes about 0.2 seconds. It's no slower if thousands of names, rates or
   dates share a group. It is if thousands of mapped groups each list the same prefixes: 5,000 copies
   of one group of 60 take about 4 seconds, and so do 1,000 copies whose lines' dates all differ.
+- Ctrl-N on 5,000 names and 300,000 different prefixes. Timed by hand, it takes about 0.1 seconds,
+  and up to one second when thousands of the names clash. On those 5,000 copies of one group, with
+  one name at another rate, it takes about 11 seconds.
