@@ -65,32 +65,33 @@ fit on its row wraps onto the next. A name of over 100 characters may need a lar
 ## What's proved
 - Two prefixes overlap exactly when one begins with the other. Two periods overlap exactly when each
   starts before the other ends, which is when some day is in both.
-- A mapping is refused exactly when a call that it covers would cost two rates on this invoice, on a
-  day that both are billed for. Between undated lines, only the prefixes' own periods matter.
-- A refusal's words give two prefixes that really clash under that mapping, exactly the days that
-  are common to both lines and both periods, and each one's own name and rate. A rate loses nothing
-  but zeros at its end.
-- A name's status is "unmapped" exactly when the table doesn't have it, and "missing" exactly when
-  its group is gone. Otherwise it's "refused" if one of its calls costs two rates, and "mapped" if
-  none does. Each status but the first names the group that the table has for it.
-- A mapped name's status has a gap exactly when one of its dated lines covers a day on which its
-  group has no prefix. The gap's dates are the earliest unbroken run of such days, whole.
-- Mapping or unmapping a name changes no other name's mapping, and a refusal changes none.
-- Ctrl-N maps a name only to its group of the same name, and changes or removes no mapping. Its
-  count is the number of mappings that it added. It leaves a name that has such a group only if that
-  would clash in the table that it saves. Splitting a name into words and ignoring their case and
-  accents are only tested, and so is which of two new names that clash is mapped.
-- The text that a table is saved as reads back as the same table. A file that can't be read is never
-  taken for an empty table.
-- A change is checked against what the file holds at that moment. What's handed over to be written
-  is that table with just this change, so it keeps another run's mappings. Nothing else in the
-  program writes a file.
+- Enter refuses a mapping exactly when a call that it covers would cost two rates on this invoice,
+  on a day that both are billed for. Between undated lines, only the prefixes' own periods matter.
+- A refusal gives two prefixes that really clash under that mapping, each with its own name and
+  exact rate. Its dates are exactly the days that are common to both lines and both periods.
+- A name is "unmapped" exactly when the table doesn't have it, and "missing" exactly when its group
+  is gone. Otherwise it's "refused" if one of its calls costs two rates, and "mapped" if none does.
+  The group that's given for it is the one in the table.
+- A mapped name has a gap exactly when one of its dated lines covers a day on which its group has no
+  prefix. The gap's dates are the earliest unbroken run of such days, whole.
+- Accepting a group maps the selected name to the chosen group. Mapping or unmapping a name changes
+  no other name's mapping, and a refusal changes none.
+- Ctrl-N never changes or removes a mapping, and its count is the number that it added.
+- Ctrl-N maps a name only to a group of the same name. It maps every name that has no saved mapping
+  and has such a group, unless that would clash, or there are several and none is spelt exactly like
+  it. Whether two names count as the same (their words, case and accents) is only tested. So is
+  which of two new names that clash is mapped.
+- A saved table reads back as the same table. A file that exists but can't be read is never taken
+  for an empty table.
+- A change is checked against what the file holds at that moment, and what's written is that table
+  with just this change. So it keeps another run's mappings of other names. If the file has been
+  deleted, this run's own table takes its place, and may lack them.
 - The picker counts a change as made exactly when writing it succeeded, and then has the table that
-  was written. Accepting a group maps the selected name to the chosen group.
+  was written. A write that fails at its last step may be in the file all the same.
+- Nothing but saving a change writes a file.
 
-The proofs start from the rows that were read from the CSV files. They stop at the picker's state,
-before it's drawn, and at Stet's `io.update`, which locks, writes and syncs the file. They don't
-rule out a panic.
+The proofs start from the rows that were read from the CSV files. They don't cover drawing the
+screen, or Stet's `io.update`, which locks, writes and syncs the file. They don't rule out a panic.
 
 ## What's checked as it runs
 - A prefix is digits, a period ends after it starts, and a name isn't blank.
