@@ -73,3 +73,47 @@ README.md or NOTES.md allows each of these. I tried them, and each could hurt an
    14 seconds, and another run's Enter failed as busy.
 7. **A save can be reported as failed, though it's in the file.** With the folder's sync made to
    fail, Ctrl-N said `Couldn't save the change`. The next Ctrl-N gave 0, and showed the name mapped.
+
+## 2027-01-07, second review, at fc4868e
+One more bug, a minor one, in the search. The code hasn't changed, so the two above still stand.
+
+The first review was mostly of Ctrl-N, so I ran the released program in a terminal and tried:
+- 25 runs of 120 random keys, editing keys included, on dated invoices with saved mappings. After
+  each key, the file agreed with a brute-force model of the highlighted name and previewed group.
+  The same keys in one burst gave the same file and screen.
+- The search on 32 odd names, and against Ctrl-N on 400 letters and marks.
+- Paging through prefixes whose rows wrap, Enter's refusal on 98-character names, screens down to
+  1 by 1, control characters in names, and a paste of 24 KB.
+- A closed terminal, SIGTERM, Ctrl-C straight after Enter, and Ctrl-Z and then `fg`.
+- Two invoices on one table, a groups' file changed in use, the wrong file as TABLE, and JSON with
+  repeated or unknown keys.
+- Enter on 14 large shapes, such as years of monthly, weekly or daily periods, and 50,000 names.
+  All took under 2 seconds, but for question 10 below.
+
+### Bug 3 (minor): the search misses a group whose whole name is typed, and offers another
+Start with no table, type `GIESSEN`, and press Enter.
+
+    destination,rate        group,prefix,start,end
+    GIESSEN,0.01            Gießen,49641,2026-01-01,2028-01-01
+                            Giessen Mobile,49151,2026-01-01,2028-01-01
+
+- **Right:** `Gießen` comes first, since `GIESSEN` is that name in capitals. The search ignores case
+  and accents (NOTES.md), and "a whole name comes first" (README.md). Ctrl-N ignores them "as the
+  search does" (TICKET.md), and on these files it maps `GIESSEN` to `Gießen`.
+- **Seen:** the only match is `Giessen Mobile`, and Enter saves that. If there's no such longer
+  name, it says `No group matches.` Typing the `ß` itself does find the group.
+
+The same happens with `FAEROERNE` for `Færøerne`, and with `COTE D'IVOIRE` for `Côte d’Ivoire`, whose
+apostrophe is curly. Ctrl-N also takes `œ`, `ð` and `ĳ` for `oe`, `d` and `ij`, and the search
+doesn't. The other way round, the search takes `й` for `и`, and Ctrl-N doesn't.
+
+### For the owner to decide
+8. **A run doesn't notice that the groups' file has changed.** With a run open, I moved a group from
+   33 to 441, under another's 44. Both were mapped at different rates, with `Every name is mapped.`
+   The next run showed both as refused. Should a change to that file get a warning?
+9. **Ctrl-X does nothing, and says nothing, if only another run has mapped the name.** This run
+   still shows `(unmapped)`, and the file keeps the mapping. A claim asks for this, but NOTES.md says
+   that a run sees another's mappings when it next tries a change. Should Ctrl-X look at the file?
+10. **One shared prefix is enough to make Enter slow.** README.md warns of groups that list the same
+    prefixes. With 5,000 saved names of three dated lines at their own rates, on groups that each
+    have the prefix `1` and 59 of their own, Enter took 5 seconds to refuse.
