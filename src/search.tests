@@ -32,6 +32,31 @@ test "a whole name comes before one that has its words in another order" {
   expect search.choice() == "Zone 2 Band 1"
 }
 
+fn listed(names: [Text], typed: Str) -> List<Text> {
+  var search = Search.new(copy names)
+  search.set_typed(typed)
+  List.filled_by(search.match_count(), row => copy search.match_at(row))
+}
+
+test "letters and apostrophes that Ctrl-N treats alike match in parts of names" {
+  names: List<Text> = [
+    "Gießen",
+    "Giessen Mobile",
+    "Færøerne",
+    "Côte d’Ivoire",
+    "Cote d'Ivoire Mobile",
+    "Perú Lima",
+  ]
+  expect listed(names, each("giess", "gieß")) == ["Gießen", "Giessen Mobile"]
+  expect listed(names, "faero") == ["Færøerne"]
+  expect listed(names, each("d'iv", "d’iv")) == ["Côte d’Ivoire", "Cote d'Ivoire Mobile"]
+}
+
+test "the exact spelling comes first, then the same name, and then a longer one" {
+  expect listed(["Peru - Lima Mobile", "Perú Lima", "PERU - LIMA"], "PERU - LIMA")
+    == ["PERU - LIMA", "Perú Lima", "Peru - Lima Mobile"]
+}
+
 // There are few words, so that names often have the same ones.
 table Word | text: Str {
   one      | "1"

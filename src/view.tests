@@ -422,6 +422,28 @@ test "Ctrl-N refuses a name that would clash, and names both prefixes and the sh
   expect table_file.load("table.json") == table_of([("MOBILE", "Mobile"), ("Lima", "Lima")])
 }
 
+test "typing a group's name as Ctrl-N would take it saves that group" {
+  groups_text = """
+    group,prefix,start,end
+    Gießen,49641,2026-01-01,2028-01-01
+    Giessen Mobile,49151,2026-01-01,2028-01-01
+    Færøerne,298,2026-01-01,2028-01-01
+    Côte d’Ivoire,2252,2026-01-01,2028-01-01
+    Cote d'Ivoire Mobile,2250,2026-01-01,2028-01-01
+    Perú Lima,511,2026-01-01,2028-01-01
+    Peru - Lima Mobile,519,2026-01-01,2028-01-01
+    """
+  (typed, group) = each(
+    ("GIESSEN", "Gießen"),
+    ("FAEROERNE", "Færøerne"),
+    ("COTE D'IVOIRE", "Côte d’Ivoire"),
+    ("PERU - LIMA", "Perú Lima"),
+  )
+  var picker = Picker.of(sheet_for("destination,rate\nA,0.01\n", [], groups_text))
+  expect picker.press("{typed}\r").contains("Saved.")
+  expect table_file.load("table.json") == table_of([("A", group)])
+}
+
 test "a refusal is shown in full when the names are long" {
   long = "Mobile ".repeat(12)
   sheet = sheet_for("destination,rate\n{long}A,1\n{long}B,2\n", [("{long}A", uk.1)])
