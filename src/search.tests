@@ -1,3 +1,6 @@
+import ./groups { Groups }
+import ./same_name
+
 fn searching(typed: Str) -> Search {
   var search = Search.new(["United Kingdom Mobile O2", "United Kingdom Mobile", "Perú Lima"])
   search.set_typed(typed)
@@ -95,4 +98,71 @@ test "a group can be found by its whole name, whatever its characters" (cell: Te
   var search = Search.new(["Other", name])
   search.set_typed(name)
   expect search.choice() == name
+}
+
+// Each piece of a name can be written in two ways, which Ctrl-N treats alike.
+table Piece  | plain: Str | fancy: Str {
+  sharp_s    | "ss"       | "ß"
+  ash        | "AE"       | "æ"
+  ligature   | "oe"       | "Œ"
+  eth        | "d"        | "ð"
+  accent     | "e"        | "E\u{301}"
+  apostrophe | "'"        | "’"
+  dash       | " "        | " - "
+  space      | "-"        | "\u{a0}"
+}
+
+type Pieces = List<(Piece, Bool)> where 1 <= it.size <= 4
+
+fn spelt(pieces: [(Piece, Bool)], is_reversed: Bool = false) -> Text {
+  pieces
+    .map(((piece, is_fancy)) => if is_fancy != is_reversed { piece.fancy } else { piece.plain })
+    .join("")
+}
+
+fn names_of(drawn: [Pieces]) -> List<Text> {
+  Set.of(drawn.map(pieces => copy unicode.trim(spelt(pieces))))
+    .keys()
+    .filter(name => not name.is_empty())
+}
+
+test "the groups that are the same as what's typed come first, led by the one that Ctrl-N takes" (
+  drawn: List<Pieces>,
+) {
+  names = names_of(drawn)
+  groups: Groups = Map.of(names, group => (group, []))
+  for pieces in drawn {
+    typed = spelt(pieces, is_reversed: true)
+    name = unicode.trim(typed)
+    found = listed(names, typed)
+    same =
+      names.filter(group => same_name.find_groups([name], Map.of_pairs([(group, [])])).has(name))
+    expect found.first_items(same.size).sorted() == same.sorted()
+    if same_name.find_groups([name], groups).get(name) is some(group) { expect found[0] == group }
+  }
+}
+
+test "a part of a name finds it, however its letters are written" (drawn: List<Pieces>) {
+  names = names_of(drawn)
+  for pieces in drawn {
+    for part in pieces.split_where(((piece, _)) => piece is :dash | :space) {
+      if part.is_empty() { continue }
+      expect listed(names, spelt(part, is_reversed: true)).has(unicode.trim(spelt(pieces)))
+    }
+  }
+}
+
+test "all that fits as it's written is found once, and keeps its order after the whole names" (
+  drawn: List<Pieces>,
+  pieces: Pieces,
+) {
+  (names, typed) = (names_of(drawn), spelt(pieces))
+  found = listed(names, typed)
+  fits =
+    fuzzy.query(unicode.lower(typed)).best_match_indexes(names, names.size).map(at => names[at])
+  expect Set.of(found).size == found.size and fits.all(name => found.has(name))
+
+  whole: Groups = Map.of_pairs([(unicode.trim(typed), [])])
+  longer = fits.filter(name => same_name.find_groups([name], whole).is_empty())
+  expect found.filter(name => longer.has(name)) == longer
 }
