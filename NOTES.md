@@ -22,6 +22,7 @@
 9. Ctrl-N maps a name only to a group of the same name.
 10. Ctrl-N never changes or removes a mapping that the table already has.
 11. The number in Ctrl-N's message is the number of mappings that it saved.
+12. Typing a name offers first the group that Ctrl-N would take for it.
 
 ## Other rules
 - The longest prefix doesn't win: 44 and 447 at different rates are refused.
@@ -29,6 +30,8 @@
   and "UK MOB" are mapped separately. So are names that only look alike. Only the search and Ctrl-N
   ignore case and accents.
 - For Ctrl-N, a space of any kind parts words, but no dash other than `-` does.
+- In the search, a group that has the typed letters as they're written comes before one that has
+  them only in another spelling, such as ß for ss. In part of a name, a typed hyphen has to match.
 - Ctrl-N takes names in the order of their first lines, and refuses just those that Enter would
   refuse in that order. Its message gives the first one's refusal. A refused name stays unmapped,
   and no other group is tried for it.

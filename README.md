@@ -52,7 +52,7 @@ fit on its row wraps onto the next. A name of over 100 characters may need a lar
 
 | Key | What it does |
 |-|-|
-| Any text | Finds groups by parts of their names. A whole name comes first, and a space by itself lists them all |
+| Any text | Finds groups by parts of their names. Those that are the same as what's typed, as for Ctrl-N, come first, led by the exact spelling. A space by itself lists them all |
 | Enter | Maps the name to the selected group. With nothing typed, goes to the next unmapped name |
 | Up, Down | Move through the groups that were found. With nothing typed, move through the invoice |
 | Tab, Shift-Tab | Go to the next or the previous unmapped name |
@@ -81,6 +81,8 @@ fit on its row wraps onto the next. A name of over 100 characters may need a lar
   and has such a group, unless that would clash, or there are several and none is spelt exactly like
   it. Whether two names count as the same (their words, case and accents) is only tested. So is
   which of two new names that clash is mapped.
+- If any group is the same as what's typed, the search chooses such a group, and the exact spelling
+  if there is one.
 - A saved table reads back as the same table. A file that exists but can't be read is never taken
   for an empty table.
 - A change is checked against what the file holds at that moment, and what's written is that table
@@ -99,7 +101,7 @@ screen, or Stet's `io.update`, which locks, writes and syncs the file. They don'
 - The selected row exists, and so does the group whose prefixes are shown.
 
 ## What's only tested
-- Reading the CSV files, and finding groups by name.
+- Reading the CSV files, and finding groups by parts of their names.
 - The screen and its keys, including that the highlighted name and group are the ones that get
   mapped, the heading's counts, Ctrl-N's message, a gap's words and `not billed`. src/model.tests
   has two analysts press random keys on generated invoices, and compares both screens and the file

@@ -4,10 +4,10 @@ import unicode
 import ./groups { Groups }
 
 // Two names are the same if these are equal.
-type Words = List<Text>
+pub type Words = List<Text>
 
 // It splits before it folds, since folding turns other dashes into hyphens.
-fn words_of(name: Str) -> Words {
+pub fn words_of(name: Str) -> Words {
   unicode.words(name.replace("-", " ")).map(word => text_search.fold(word))
 }
 

@@ -1,5 +1,4 @@
 import ./groups { Groups }
-import ./same_name
 
 fn searching(typed: Str) -> Search {
   var search = Search.new(["United Kingdom Mobile O2", "United Kingdom Mobile", "Perú Lima"])
@@ -50,9 +49,15 @@ test "letters and apostrophes that Ctrl-N treats alike match in parts of names" 
     "Cote d'Ivoire Mobile",
     "Perú Lima",
   ]
-  expect listed(names, each("giess", "gieß")) == ["Gießen", "Giessen Mobile"]
+  expect listed(names, "giess") == ["Giessen Mobile", "Gießen"]
+  expect listed(names, "gieß") == ["Gießen", "Giessen Mobile"]
   expect listed(names, "faero") == ["Færøerne"]
-  expect listed(names, each("d'iv", "d’iv")) == ["Côte d’Ivoire", "Cote d'Ivoire Mobile"]
+  expect listed(names, "d'iv") == ["Cote d'Ivoire Mobile", "Côte d’Ivoire"]
+  expect listed(names, "d’iv") == ["Côte d’Ivoire", "Cote d'Ivoire Mobile"]
+}
+
+test "a mark that can't be seen doesn't find every name" {
+  expect listed(["Lima"], each("\u{200e}", "\u{ad} ")).is_empty()
 }
 
 test "the exact spelling comes first, then the same name, and then a longer one" {
@@ -71,12 +76,12 @@ table Word | text: Str {
   slashed  | "A/Zone"
 }
 
-type Words = List<Word> where 1 <= it.size <= 3
+type DrawnName = List<Word> where 1 <= it.size <= 3
 
 fn plainly(name: Str) -> Text { name.lower_ascii().replace("é", "e") }
 
 test "typing a group's whole name chooses it, whatever other groups there are" (
-  drawn: List<Words>,
+  drawn: List<DrawnName>,
 ) {
   names = Set.of(drawn.map(words => words.map(word => word.text).join(" "))).keys()
   var search = Search.new(names)
