@@ -1,4 +1,5 @@
 // A Session runs the view with no terminal.
+import io
 import system { FakeDisk }
 import ./invoice { Rate }
 import ./samples { changing_groups_csv, dated_header, invoice_csv, sheet_for, table_of }
@@ -313,6 +314,56 @@ test "a mapping that can't be saved isn't shown as made, and can be tried again"
   expect screen.contains("Couldn't save") and screen.contains("0 of 3 mapped")
   Fs.free_bytes = 1_000_000
   expect picker.press("\r").contains("1 of 3 mapped")
+}
+
+const greek_groups_csv = """
+  group,prefix,start,end
+  Alpha,33,2026-01-01,2028-01-01
+  Beta,44,2026-01-01,2028-01-01
+  Gamma,55,2026-01-01,2028-01-01
+  """
+
+fn Picker.with_letters(saved: [(Text, Text)] = []) -> Picker {
+  Picker.of(sheet_for("destination,rate\nA,0.01\nB,0.02\nC,0.03\n", saved, greek_groups_csv))
+}
+
+fn loss_words(count: Int, first: Str) -> Text {
+  "Mappings changed or removed elsewhere: {count}, starting with \"{first}\"."
+}
+
+test "when one run replaces another's mapping, both are told" {
+  var first = Picker.with_letters(), second = Picker.with_letters()
+  expect not first.press("alpha\r").contains("elsewhere")
+  replacing = second.press("beta\r")
+  expect replacing.contains(`It replaces "Alpha", saved elsewhere.`)
+  expect replacing.contains("Saved.") and not replacing.contains("Mappings changed")
+
+  replaced = first.press("{down}{down}gamma\r")
+  expect replaced.contains(loss_words(1, "A")) and replaced.contains("A 0.01 Beta")
+  expect replaced.contains("Saved.") and not replaced.contains("It replaces")
+
+  again = second.press("alpha\r")
+  expect again.contains("Saved.") and not again.contains("elsewhere")
+}
+
+test "a run is told of a mapping that it lost when the table was deleted" {
+  var first = Picker.with_letters(), second = Picker.with_letters()
+  _ = second.press("{down}beta\r")
+  io.remove("table.json")
+  expect not first.press("alpha\r").contains("elsewhere")
+  screen = second.press("{down}gamma\r")
+  expect screen.contains(loss_words(1, "B")) and screen.contains("B 0.02 (unmapped)")
+  expect table_file.load("table.json") == table_of([("A", "Alpha"), ("C", "Gamma")])
+}
+
+test "a change that's refused or can't be saved still tells of the invoice's lost mappings" {
+  var picker = Picker.with_letters([("C", "Gamma"), ("Last month", "Beta"), ("B", "Beta")])
+  io.save("table.json", `{"mappings": {"C": "Alpha"}}`)
+  (keys, message) = each(("alpha\r", "Refused."), ("beta\r", "Couldn't save"))
+  Fs.free_bytes = 0
+  screen = picker.press(keys)
+  expect screen.contains(message) and screen.contains(loss_words(2, "B"))
+  expect not picker.press("\r").contains("elsewhere")
 }
 
 const own_groups_csv = """
