@@ -265,47 +265,72 @@ fn Analyst.go_to_unmapped(edit self, keys: Str, step: Int) {
   expect @screen.selected_row == expected
 }
 
+// A change starts from the file's mappings, or from this run's own if the file has been deleted.
+// Returns the sentence on those that this run has lost, after a space, or else nothing.
+fn Analyst.catch_up(edit self, file: Mappings?) -> Text {
+  latest = file else return ""
+  lost = @desk.names()
+    .filter(name => @desk.mappings.get(name) is some(group) and latest.get(name) != group)
+  @desk.mappings = latest
+  first = lost.first() else return ""
+  " Mappings changed or removed elsewhere: {lost.size}, starting with \"{first.text}\"."
+}
+
+// The message has these sentences about other runs, and no others.
+fn Analyst.check_news(self, news: Str) {
+  expect @screen.message.contains(news)
+  expect @screen.message.count("elsewhere") == news.count("elsewhere")
+}
+
 // The name and the group are those that are highlighted as the key is pressed.
-fn Analyst.enter(edit self, edit file: Mappings) {
+fn Analyst.enter(edit self, edit file: Mappings?) {
   if not @screen.is_searching { return @go_to_unmapped("\r", 1) }
   (name, chosen) = (@line().name, @screen.selected_group)
   @press("\r")
   expect @line().name == name
   group = chosen else return
 
-  @desk.mappings = file
+  shown = @desk.mappings.get(name)
+  losses = @catch_up(file)
   var proposed = copy @desk
   proposed.mappings[name] = group
   refusals = proposed.refusals(name)
   if refusals.is_empty() {
     expect @screen.message.starts_with("Saved.")
+    if @desk.mappings.get(name) is some(replaced) and replaced != group and shown != replaced {
+      @check_news(" It replaces \"{replaced}\", saved elsewhere.{losses}")
+    } else {
+      @check_news(losses)
+    }
+
     file = copy proposed.mappings
     @desk = proposed
   } else {
-    expect refusals.any(refusal => @screen.message == "Refused. {refusal}")
+    expect refusals.any(refusal => @screen.message == "Refused. {refusal}{losses}")
   }
 }
 
-fn Analyst.unmap(edit self, edit file: Mappings) {
+fn Analyst.unmap(edit self, edit file: Mappings?) {
   name = @line().name
   @press("\x18")
   if not @desk.mappings.has(name) { return }
+  losses = @catch_up(file)
   expect @screen.message
-    == if file.swap_remove(name) is some(group) {
-      "The mapping to \"{group}\" is removed."
+    == if @desk.mappings.swap_remove(name) is some(group) {
+      "The mapping to \"{group}\" is removed.{losses}"
     } else {
-      "Another run has already removed that mapping."
+      "Another run has already removed that mapping.{losses}"
     }
 
-  @desk.mappings = file
+  file = copy @desk.mappings
 }
 
 // Each name that the file lacks is tried on its own group, one after another.
-fn Analyst.map_same_names(edit self, edit file: Mappings) {
+fn Analyst.map_same_names(edit self, edit file: Mappings?) {
   @press("\x0e")
-  @desk.mappings = file
+  @check_news(@catch_up(file))
   var count = 0, refused = List<Name>()
-  for name in @desk.names().filter(name => not file.has(name)) {
+  for name in @desk.names().filter(name => not @desk.mappings.has(name)) {
     @desk.mappings[name] = name.same_group else continue
     if @desk.refusals(name).is_empty() {
       count += 1
@@ -351,8 +376,9 @@ type Action =
   | previous
   | press(Key)
   | restart(Invoice)
+  | delete_table
 
-fn Analyst.act(edit self, action: Action, edit file: Mappings) {
+fn Analyst.act(edit self, action: Action, edit file: Mappings?) {
   match action {
     :map_to(group) => {
       @press("\x15{group}")
@@ -375,7 +401,11 @@ fn Analyst.act(edit self, action: Action, edit file: Mappings) {
     :next => @go_to_unmapped("\t", 1)
     :previous => @go_to_unmapped("\x1b[Z", -1)
     :press(key) => @press(key.bytes)
-    :restart(invoice) => self = Analyst.new(@desk.groups, invoice, file)
+    :restart(invoice) => self = Analyst.new(@desk.groups, invoice, file else Map())
+    :delete_table => {
+      io.remove("table.json")
+      file = none
+    }
   }
 }
 
@@ -392,15 +422,15 @@ test "whatever two analysts type, their screens and the file agree with the mode
   saved: Mappings,
   turns: Turns,
 ) {
-  var file = copy saved
-  if not file.is_empty() { io.save("table.json", mapping_table.encode(as_table(file))) }
-  var first = Analyst.new(groups, invoice, file)
-  var second = Analyst.new(groups, second_invoice else invoice, file)
+  var file: Mappings? = if saved.is_empty() { none } else { copy saved }
+  if file is not none { io.save("table.json", mapping_table.encode(as_table(saved))) }
+  var first = Analyst.new(groups, invoice, saved)
+  var second = Analyst.new(groups, second_invoice else invoice, saved)
   first.check_screen()
   for (is_first, action) in turns {
     edit analyst = if is_first { first } else { second }
     analyst.act(action, edit file)
     analyst.check_screen()
-    expect table_file.load("table.json") == as_table(file)
+    expect table_file.load("table.json") == as_table(file else Map())
   }
 }
