@@ -1,9 +1,9 @@
 # Notes
 
 ## Open questions about the spec
-- The ticket for Ctrl-N doesn't say what happens if a name's own group would clash. Rule 3 comes
-  first, so that name is refused, and the others are mapped. Of two new names that clash with each
-  other, the earlier on the invoice is mapped. Should both be left for the analyst instead?
+- If the table's file has been deleted, and no other run has written a new one, a change writes this
+  run's whole table again. No mapping leaves the screen, so it reports none as removed elsewhere.
+  Should it say that the file was gone?
 
 ## Rules that must always hold
 1. Two prefixes overlap exactly when one begins with the other.
@@ -23,6 +23,8 @@
 10. Ctrl-N never changes or removes a mapping that the table already has.
 11. The number in Ctrl-N's message is the number of mappings that it saved.
 12. Typing a name offers first the group that Ctrl-N would take for it.
+13. A run that finds one of its invoice's mappings changed or removed elsewhere, or replaces one that
+    it didn't show, says so.
 
 ## Other rules
 - The longest prefix doesn't win: 44 and 447 at different rates are refused.
@@ -38,6 +40,7 @@
 - Ctrl-N goes by what the file holds as the key is pressed, and saves even if it maps nothing. If
   the save fails, what's typed and the selection stay.
 - Columns that aren't used may share a heading. Repeating one that's used is a mistake in the file.
+  Dates under other headings than `start` and `end` are ignored.
 - Rates are compared by value, so 0.01 is 0.010. One with over ten decimal places is a mistake in
   the file, and is never rounded. Zero and negative rates are allowed.
 - Invoice rows that repeat a name, a rate and dates are shown once. An invoice with no rows is a
@@ -64,7 +67,12 @@
 - A run sees another run's mappings when it next tries a change, and checks the change against them.
   If both change one name, the later change stays, and Ctrl-X names the group that it really
   removed. A change waits up to five seconds for its turn.
+- Mappings that changed elsewhere are reported once, by the change that finds them, even if it then
+  can't be saved. The name that's being changed counts too, so Enter may give both sentences.
+- Ctrl-X does nothing on a name that this screen shows as unmapped.
+- The invoice and the groups are read once, at the start.
 - If a save fails, the screen says so and shows the mapping as it was. If only its last step failed,
-  the file may have the change all the same, and the screen shows that after the next change.
+  the file may have the change all the same. The screen shows that after the next change, which
+  takes it for another run's.
 - The table's folder is never created. If it's missing, the picker opens, and each save fails.
 - If the table's file disappears, the next change writes this run's whole table again.

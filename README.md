@@ -46,6 +46,17 @@ A name that would clash is refused as usual, and stays unmapped. Of two new name
 each other, the earlier on the invoice is mapped. The message gives the number that were mapped, and
 the first refusal. What's typed is cleared, and the selection goes where a new run would start.
 
+## Several runs
+Several runs may share a table. A run sees the others' changes when it next tries one of its own. If
+Enter replaces a group that this screen didn't show for the name, the message adds:
+
+    It replaces "Alpha", saved elsewhere.
+
+If a change, even a refused one, finds that mappings which this run had for the invoice's names are
+gone or different, the message adds their number, and the first on the invoice:
+
+    Mappings changed or removed elsewhere: 1, starting with "B".
+
 ## Keys
 The screen is laid out for 80 columns by 24 rows, or more. A name, a prefix or a rate that doesn't
 fit on its row wraps onto the next. A name of over 100 characters may need a larger screen.
@@ -90,6 +101,9 @@ fit on its row wraps onto the next. A name of over 100 characters may need a lar
   deleted, this run's own table takes its place, and may lack them.
 - The picker counts a change as made exactly when writing it succeeded, and then has the table that
   was written. A write that fails at its last step may be in the file all the same.
+- If a change takes away or alters the mapping of any other name on this invoice, the picker has a
+  loss to report. If Enter replaces a group that this run didn't have for the name, the picker has
+  that group to report. The sentences, with their number and first name, are only tested.
 - Nothing but saving a change writes a file.
 
 The proofs start from the rows that were read from the CSV files. They don't cover drawing the

@@ -3,8 +3,9 @@ import io
 import json
 import ./clash { Clash }
 import ./invoice { Line }
+import ./news { News, is_lost }
 import ./search { Search }
-import ./table_file
+import ./table_file { Saved }
 import ./worksheet { Change, Effect, Worksheet }
 
 // How the last change ended.
@@ -17,6 +18,7 @@ pub type App {
   pub readonly selected_line: Size = 0,
   pub readonly search: Search,
   pub readonly outcome: Outcome? = none,  // shown until the analyst types or moves
+  pub readonly news: News = News {},      // what that change found, which is shown with its outcome
 }
   // The search offers only groups that exist.
   claim every name in @search.names { @sheet.inputs.groups.has(name) }
@@ -141,8 +143,8 @@ pub fn App.map_same_names(edit self, table_path: Path) {
 
   // The tally that's shown is that of the table that was saved.
   claim (@outcome is some(:saved(_))) == (table_file.change returned _)
-  claim every table_file.change(_, saved, _) returned effect {
-    identical(@sheet.value, saved) and @outcome == :saved(effect)
+  claim every table_file.change(_, saved, _) returned made {
+    identical(@sheet.value, saved) and @outcome == :saved(made.effect)
   }
 
   @save_change(table_path, :map_same_names)
@@ -158,8 +160,8 @@ fn App.save_change(edit self, table_path: Path, change: Change) {
 
   // A change is shown as made exactly when it was saved, and the picker then has the saved table.
   claim (@outcome is some(:saved(_))) == (table_file.change returned _)
-  claim every table_file.change(_, saved, _) returned effect {
-    identical(@sheet.value, saved) and @outcome == :saved(effect)
+  claim every table_file.change(_, saved, _) returned made {
+    identical(@sheet.value, saved) and @outcome == :saved(made.effect)
   }
 
   claim if @outcome is some(:saved(_))
@@ -175,12 +177,41 @@ fn App.save_change(edit self, table_path: Path, change: Change) {
       and if problem is Clash(found) { @outcome == :refused(found) } else { true }
   }
 
+  // No mapping of the invoice's names changes on the screen without a word, unless it's the one
+  // that the analyst asked to change.
+  claim every line in @lines() {
+    if is_lost(line.destination, (old @sheet).table, @sheet.table) {
+      @news.losses is not none
+        or (change is :map(name, _) | :unmap(name) and name == line.destination)
+    }
+  }
+
+  // A group that's replaced is one that the screen showed, or else it's named.
+  claim every table_file.change(_, _, _) returned made {
+    if change is :map(name, group) and made.found.mappings.get(name) is some(earlier) {
+      earlier == group
+        or (old @sheet).table.mappings.get(name) == earlier
+        or @news.replaced == earlier
+    }
+  }
+
+  had = @sheet.table
   var sheet = copy @sheet.value
   @outcome = {
-    effect = table_file.change(table_path, edit sheet, change)
+    Saved { effect, found } = table_file.change(table_path, edit sheet, change)
+    @news = News {
+      replaced: if change is :map(name, group) {
+        news.find_replaced(name, group, had, found)
+      } else {
+        none
+      },
+      losses: news.find_losses(@lines(), had, found),
+    }
+
     @search.set_typed("")
     :saved(effect)
   } catch e {
+    @news = News { losses: news.find_losses(@lines(), had, sheet.table) }
     match e {
       Clash(found) => :refused(found)
       io.Error(problem) => :not_saved("{problem}")

@@ -45,11 +45,14 @@ fn catch_up(edit sheet: Worksheet, saved: [u8]?) {
   if latest != sheet.table { sheet = Worksheet.new(sheet.inputs, latest) }
 }
 
-// Makes a change and saves it, and returns what it did. The sheet gets it only once it's saved.
+// What a change did, and the table that it was made to.
+pub data Saved { effect: Effect, found: Table }
+
+// Makes a change and saves it. The sheet gets it only once it's saved.
 //
 // The sheet first catches up with the file, so that another run's mappings are kept, and count when
 // the change is checked.
-pub fn change(path: Path, edit sheet: Worksheet, wanted: Change) -> Effect {
+pub fn change(path: Path, edit sheet: Worksheet, wanted: Change) -> Saved {
   claim never uses files except [io.update]
   claim before io.update(target, _, _, _) { target == path and not io.update called }
   claim io.update called and succeeds == (io.update returned _)
@@ -57,7 +60,9 @@ pub fn change(path: Path, edit sheet: Worksheet, wanted: Change) -> Effect {
 
   // The sheet ends with the table that was written, which is the file's with just this change.
   claim if succeeds {
-    (last catch_up(latest, _) returned _ and sheet.is_result_of(latest, wanted, result))
+    (last catch_up(latest, _) returned _
+        and sheet.is_result_of(latest, wanted, result.effect)
+        and identical(result.found, latest.table))
       and (last mapping_table.encode(written) returned _ and identical(written, sheet.table))
   }
 
@@ -94,6 +99,7 @@ pub fn change(path: Path, edit sheet: Worksheet, wanted: Change) -> Effect {
     mapping_table.encode(changed.table).into_bytes()
   })
 
+  found = copy sheet.table
   sheet = changed
-  effect else panic("the change was made before it was written")
+  Saved { effect: effect else panic("the change was made before it was written"), found }
 }

@@ -31,7 +31,7 @@ test "removing a mapping keeps those that another run has saved" {
   var first = sheet_for(invoice_csv), second = sheet_for(invoice_csv)
   save(edit first, uk)
   save(edit second, france)
-  expect change("table.json", edit first, :unmap(uk.0)) == :removed(uk.1)
+  expect change("table.json", edit first, :unmap(uk.0)).effect == :removed(uk.1)
   expect load("table.json") == table_of([france]) and first.table == table_of([france])
 }
 
@@ -81,7 +81,8 @@ test "runs that save at once lose nothing, and only one of two that clash is acc
 test "runs that map the same names at once count each mapping once, and replace none" {
   effects = simulate(only: [], () => tasks.map_index(3, run => {
     var sheet = sheet_for("destination,rate\nMOBILE,1\nLIMA,2\no2,3\n", [], changing_groups_csv)
-    change("table.json", edit sheet, if run == 0 { :map("LIMA", "Gone") } else { :map_same_names })
+    wanted: Change = if run == 0 { :map("LIMA", "Gone") } else { :map_same_names }
+    change("table.json", edit sheet, wanted).effect
   }))
 
   // LIMA is counted only if one of them came before the run that maps it by hand.

@@ -7,6 +7,7 @@ import extra/tui { Style }
 import ./app { App, Direction, Outcome }
 import ./groups { Entry }
 import ./invoice { Line, rate_text }
+import ./news { News }
 import ./period
 import ./worksheet { Status, Tally }
 
@@ -188,7 +189,13 @@ fn message_area(app: App) {
     // This margin holds three rows open, so that only an unusually long message moves the panels.
     ui.column(width: :fixed(1), height: :fixed(3), () => {})
     ui.column(width: :fill, () => {
-      if app.outcome is some(outcome) { outcome_message(app, outcome) } else { status_message(app) }
+      if app.outcome is some(outcome) {
+        outcome_message(app, outcome)
+        news_message(app.news)
+      } else {
+        status_message(app)
+      }
+
       if not app.search.is_active() { gap_message(app) }
     })
   })
@@ -210,6 +217,19 @@ fn tally_message(tally: Tally) {
   ui.text("Names mapped to a group of the same name: {tally.count}.", style: good)
   clash = tally.first_refusal else return
   ui.text("\"{clash.ours.line.destination}\" is refused. {clash.explanation()}", style: bad)
+}
+
+fn news_message(found: News) {
+  if found.replaced is some(group) {
+    ui.text("It replaces \"{group}\", saved elsewhere.", style: warning)
+  }
+
+  if found.losses is some(losses) {
+    ui.text(
+      "Mappings changed or removed elsewhere: {losses.count}, starting with \"{losses.first}\".",
+      style: warning,
+    )
+  }
 }
 
 fn status_message(app: App) {
