@@ -1,0 +1,72 @@
+// Writes the files for 5,000 names, Zone 0 and so on, and groups of the same names with 60
+// prefixes.
+import io
+import random
+import time { Date }
+
+pub const count = 5000
+const prefixes_per_group = 60
+
+// How the groups' prefixes overlap.
+pub type Prefixes =
+  | dealt       // 1 to 300000, at random, so that each group overlaps hundreds of others
+  | same        // 4400 to 4459 in every group
+  | one_shared  // 1 in every group, and 59 of its own
+
+// How the names' rates differ.
+pub type Rates =
+  | daily     // a rate for each day, with one line in ten left out, and every fiftieth name at odds
+  | alike     // the same three lines for each name
+  | last_odd  // the same, but for the last name's last line
+  | own       // three lines at rates that no other name has
+
+fn day(offset: Int) -> Date {
+  Date { year: 2027, month: 1, day: 1 }.plus_days(offset) else panic("that's a date")
+}
+
+pub fn write_groups(prefixes: Prefixes) {
+  var deck = List.filled_by(count * prefixes_per_group, at => at + 1), rng = random.new(1)
+  rng.shuffle(edit deck)
+  var text = "group,prefix,start,end\n"
+  for zone in 0..count {
+    for at in 0..prefixes_per_group {
+      prefix = match prefixes {
+        :dealt => deck[zone * prefixes_per_group + at]
+        :same => 4400 + at
+        :one_shared => if at == 0 { 1 } else { 1_000_000 + 59 * zone + at - 1 }
+      }
+
+      text.add("Zone {zone},{prefix},2026-01-01,2028-01-01\n")
+    }
+  }
+
+  io.save("groups.csv", text)
+}
+
+pub fn write_invoice(rates: Rates) {
+  var text = "destination,rate,start,end\n", rng = random.new(2)
+  for zone in 0..count {
+    for at in 0..if rates == :daily { 31 } else { 3 } {
+      third = "{day(10 * at)},{day(10 * at + 10)}"
+      terms = match rates {
+        :daily => {
+          if rng.below(10) == 0 { continue }
+          "0.0{if at == 30 and zone % 50 == 49 { 99 } else { 10 + at }},{day(at)},{day(at + 1)}"
+        }
+        :last_odd if zone == count - 1 and at == 2 => "0.09,{third}"
+        :alike | :last_odd => "0.0{at + 1},{third}"
+        :own => "0.{at + 1}{zone.zero_pad(4)},{third}"
+      }
+
+      text.add("Zone {zone},{terms}\n")
+    }
+  }
+
+  io.save("invoice.csv", text)
+}
+
+// A table that maps this many of the first names to their own groups.
+pub fn table_of(mapped: Size) -> Text {
+  mappings = List.filled_by(mapped, zone => "\"Zone {zone}\": \"Zone {zone}\"")
+  "\{\"mappings\": \{{mappings.join(", ")}}}"
+}
