@@ -7,6 +7,7 @@ import ./groups { Entry }
 import ./invoice { Line, Rate, rate_text }
 import ./period { Period }
 import ./prefix { begins_with }
+import ./rate_card { RateCard }
 import ./schedule { Schedule }
 
 // An invoice line's rate, put on one entry of the group that its name is mapped to.

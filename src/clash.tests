@@ -117,6 +117,21 @@ test "with dated lines, a name clashes exactly when a call that it's billed for 
   expect Set.of(clashes_in(drawn.map(group => group.built())).keys()) == expected
 }
 
+test "billings share a tariff if their lines agree, even with one at odds between them" {
+  line = Line { destination: "UK", rate: 1, dates: january(1, 2) }
+  (second, third) = (Line { ..line, dates: january(2, 3) }, Line { ..line, dates: january(3, 4) })
+  schedules: List<List<Line>> = [
+    [line, second],
+    [second, third],
+    [line, Line { ..third, rate: 2 }],
+    [third],
+    [line, Line { ..line, rate: 2 }],
+    [line, Line { ..line, rate: 2 }],
+  ]
+  groups = schedules.map(lines => Group { entries: [], lines })
+  expect number_tariffs(billings_of(groups)) == [0, 0, 2, 0, 4, 4]
+}
+
 fn refused_in(groups: [Group], new_names: [Text]) -> List<Text> {
   find_refusals(billings_of(groups), Set.of(new_names)).keys().sorted()
 }

@@ -36,3 +36,11 @@ pub fn shared(a: Period, b: Period) -> Period {
 pub fn common(a: Period, b: Period) -> Period? {
   if overlap(a, b) { shared(a, b) } else { none }
 }
+
+// Returns the shortest period that has both.
+pub fn hull(a: Period, b: Period) -> Period {
+  Period {
+    start: if a.start < b.start { a.start } else { b.start },
+    end: if a.end < b.end { b.end } else { a.end },
+  }
+}
