@@ -72,8 +72,9 @@ fn has_clash(a: Schedule, b: Schedule, days: Days) -> Bool {
   }
 }
 
-// The clashes so far, and each billing's lines that may still need one.
-data Findings { clashes: Map<Text, Clash>, waiting: List<List<Line>> }
+// The clashes so far, and each billing's lines that may still need one. A billing is finished
+// once it has no such lines.
+data Findings { clashes: Map<Text, Clash>, waiting: List<List<Line>>, finished_count: Size = 0 }
 
 spec fn Findings.are_for(self, billings: [Billing]) -> Bool {
   @waiting.size == billings.size
@@ -137,6 +138,11 @@ fn Findings.note(
     }
   }
 
+  if left.size == @waiting[at].size { return }
+
+  // A name's earlier lines may have been kept before its clash was found.
+  left.retain(line => not @clashes.has(line.destination))
+  if left.is_empty() { @finished_count += 1 }
   @waiting[at] = left
 }
 
@@ -200,7 +206,13 @@ spec fn Findings.settle_others(self, billings: [Billing], tariffs: [Size], at: S
 // billings with its own tariff, since any rate that they set against a line, its own lines do too.
 fn Findings.search_others(edit self, billings: [Billing], index: Index, tariffs: [Size], at: Size) {
   proved require @are_for(billings) and at < billings.size and tariffs.size == billings.size
-  proved require is_true_of(index, billings) and lists_all(index, billings)
+  proved require is_true_of(index, billings)
+  proved require every other, billing in billings {
+    lists_all(index, other, billing.entries)
+      or tariffs[other] == tariffs[at]
+      or (@waiting[at].is_empty() and @waiting[other].is_empty())
+  }
+
   claim @are_for(billings) and @follow(old self) and @settle_others(billings, tariffs, at)
 
   met = find_meetings(
@@ -273,19 +285,37 @@ pub fn find_all(billings: [Billing]) -> Map<Text, Clash> {
   // No clash is made up.
   claim every name, found in result { found.is_for(name, billings) }
 
-  (index, tariffs) = (index_by_prefix(billings), number_tariffs(billings))
+  tariffs = number_tariffs(billings)
+  indexes = Indexes.new(billings, tariffs, _ => true)
   var findings = Findings {
     clashes: Map(),
     waiting: billings.map(billing => copy billing.schedule.lines),
   }
 
-  for at in 0..billings.size {
-    invariant every done in 0..at {
+  // Each tariff's first billing goes ahead of the rest, since one search may finish thousands.
+  // Those that are finished need only meet those that aren't, which are listed again when many have
+  // gone.
+  order = List.filled_by(billings.size, at => at).sorted_by(at => tariffs[at] != at)
+  is_crowded = indexes.whole.any((_, places) => is_many(places.size, billings.size))
+  var unfinished: Indexes? = none, left_out = 0
+  for searched, at in order {
+    invariant every done in order[..searched] {
       findings.settle_own(billings[done]) and findings.settle_others(billings, tariffs, done)
     }
 
+    if is_crowded and is_many(findings.finished_count - left_out, billings.size) {
+      unfinished = Indexes.new(billings, tariffs, other => not findings.waiting[other].is_empty())
+      left_out = findings.finished_count
+    }
+
     findings.search_own(billings, at)
-    findings.search_others(billings, index, tariffs, at)
+    needed = if findings.waiting[at].is_empty() and unfinished is some(fewer) {
+      fewer
+    } else {
+      indexes
+    }
+
+    findings.search_others(billings, needed.outside(tariffs[at]), tariffs, at)
   }
 
   prove every i in 0..billings.size {

@@ -19,17 +19,24 @@ spec fn are_overlaps_of(overlaps: Overlaps, billings: [Billing], at: Size) -> Bo
   }
 }
 
-fn find_overlaps(billings: [Billing], index: Index, tariffs: [Size], at: Size) -> Overlaps {
-  proved require at < billings.size and is_true_of(index, billings) and lists_all(index, billings)
+fn find_overlaps(
+  billings: [Billing],
+  indexes: Indexes,
+  tariffs: [Size],
+  at: Size,
+  is_wanted: fn(Size) -> Bool,
+) -> Overlaps {
+  from billings, indexes
+  proved require at < billings.size and indexes.are_true_of(billings)
   claim are_overlaps_of(result, billings, at)
 
   // If its own lines never differ on a day, nor do those of a billing with the same tariff.
   has_rivals = billings[at].schedule.has_own_rivals()
   var met = find_meetings(
     billings,
-    index,
+    if has_rivals { indexes.whole } else { indexes.outside(tariffs[at]) },
     at,
-    other => other != at and (has_rivals or tariffs[other] != tariffs[at]),
+    other => other != at and (has_rivals or tariffs[other] != tariffs[at]) and is_wanted(other),
   )
   if has_rivals { met[at] = own_meetings(billings[at].entries) }
 
@@ -128,6 +135,11 @@ fn Contest.new(billings: [Billing], new_names: Set<Text>) -> Contest {
   }
 }
 
+fn Contest.is_waiting(self, at: Size) -> Bool { not @waiting[at].is_empty() }
+
+// Once all of a billing's names are ruled out, it can't affect any other.
+fn Contest.has_say(self, at: Size) -> Bool { @is_waiting(at) or not @kept[at].is_empty() }
+
 // Refuses the waiting names that clash with our lines, which are accepted. Those in our own billing
 // will find that out for themselves.
 fn Contest.rule_out(edit self, billings: [Billing], at: Size, ours: Schedule, overlaps: Overlaps) {
@@ -210,18 +222,20 @@ pub fn find_refusals(billings: [Billing], new_names: Set<Text>) -> Map<Text, Cla
       and (rival == name or not result.has(rival))
   }
 
-  (index, tariffs) = (index_by_prefix(billings), number_tariffs(billings))
+  tariffs = number_tariffs(billings)
   var contest = Contest.new(billings, new_names)
+  entering = Indexes.new(billings, tariffs, at => contest.is_waiting(at))
   for at in 0..billings.size {
     invariant contest.is_for(billings) and identical(contest.unaccepted, new_names)
 
     if contest.kept[at].is_empty() { continue }
-    overlaps = find_overlaps(billings, index, tariffs, at)
+    overlaps = find_overlaps(billings, entering, tariffs, at, other => contest.is_waiting(other))
     contest.rule_out(billings, at, Schedule.new(contest.kept[at]), overlaps)
   }
 
   // Thousands of names may share a group, whose overlaps are then worked out once.
   var shared = Map<Size, Overlaps>()
+  indexes = Indexes.new(billings, tariffs, at => contest.has_say(at))
   entrants = entrants_by_name(billings)
   for name in new_names {
     invariant contest.is_for(billings)
@@ -235,7 +249,10 @@ pub fn find_refusals(billings: [Billing], new_names: Set<Text>) -> Map<Text, Cla
     if contest.refused.has(name) { continue }
     entrant = entrants.get(name) else panic("each new name has a billing")
     at = entrant.at
-    if not shared.has(at) { shared[at] = find_overlaps(billings, index, tariffs, at) }
+    if not shared.has(at) {
+      shared[at] = find_overlaps(billings, indexes, tariffs, at, other => contest.has_say(other))
+    }
+
     contest.decide(billings, name, entrant, shared[at])
     if entrant.lines.size == billings[at].schedule.lines.size { shared.swap_remove(at) }
   }

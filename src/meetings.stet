@@ -23,21 +23,31 @@ spec fn is_true_of(index: Index, billings: [Billing]) -> Bool {
   }
 }
 
-spec fn lists_all(index: Index, billings: [Billing]) -> Bool {
-  every at, billing in billings {
-    every position, entry in billing.entries { lists(index, entry.prefix.bytes, at, position) }
-  }
+spec fn lists_all(index: Index, at: Size, entries: [Entry]) -> Bool {
+  every position, entry in entries { lists(index, entry.prefix.bytes, at, position) }
 }
 
-fn index_by_prefix(billings: [Billing]) -> Index {
-  claim is_true_of(result, billings) and lists_all(result, billings)
+// Lists the prefixes of the billings at some positions.
+fn index_by_prefix(billings: [Billing], is_listed: fn(Size) -> Bool) -> Index {
+  claim is_true_of(result, billings)
+  claim every at, billing in billings {
+    if is_listed(at) { lists_all(result, at, billing.entries) }
+  }
 
   var index = Index()
   for at, billing in billings {
-    invariant is_true_of(index, billings) and lists_all(index, billings[..at])
+    invariant is_true_of(index, billings)
+    invariant every done in 0..at {
+      if is_listed(done) { lists_all(index, done, billings[done].entries) }
+    }
 
+    if not is_listed(at) { continue }
     for position, entry in billing.entries {
-      invariant is_true_of(index, billings) and lists_all(index, billings[..at])
+      invariant is_true_of(index, billings)
+      invariant every done in 0..at {
+        if is_listed(done) { lists_all(index, done, billings[done].entries) }
+      }
+
       invariant every done in 0..position {
         lists(index, billing.entries[done].prefix.bytes, at, done)
       }
@@ -47,6 +57,49 @@ fn index_by_prefix(billings: [Billing]) -> Index {
   }
 
   index
+}
+
+// Whether it's worth making another index, to leave out this many of the billings. Thousands may
+// list one prefix, and then just passing over each other takes them seconds.
+fn is_many(count: Int, total: Int) -> Bool { count > total / 8 }
+
+// If many billings have one tariff, `unusual` has just the others.
+data Indexes { whole: Index, unusual: Index, usual_tariff: Size? }
+
+spec fn Indexes.are_true_of(self, billings: [Billing]) -> Bool {
+  is_true_of(@whole, billings) and is_true_of(@unusual, billings)
+}
+
+fn Indexes.new(billings: [Billing], tariffs: [Size], is_listed: fn(Size) -> Bool) -> Indexes {
+  proved require tariffs.size == billings.size
+  claim result.are_true_of(billings)
+  claim every at, billing in billings {
+    if is_listed(at) {
+      lists_all(result.whole, at, billing.entries)
+        and (result.usual_tariff is not some(usual)
+          or tariffs[at] == usual
+          or lists_all(result.unusual, at, billing.entries))
+    }
+  }
+
+  var counts = Map<Size, Int>()
+  for at, tariff in tariffs {
+    if is_listed(at) { counts.increment(tariff) }
+  }
+
+  whole = index_by_prefix(billings, is_listed)
+  if counts.keys().max_by(tariff => counts[tariff]) is some(usual)
+      and is_many(counts[usual], counts.values().sum()) {
+    unusual = index_by_prefix(billings, at => is_listed(at) and tariffs[at] != usual)
+    Indexes { whole, unusual, usual_tariff: usual }
+  } else {
+    Indexes { whole, unusual: Index(), usual_tariff: none }
+  }
+}
+
+// Returns an index that has at least the billings of every other tariff.
+fn Indexes.outside(self, tariff: Size) -> read Index {
+  if @usual_tariff == tariff { @unusual } else { @whole }
 }
 
 spec fn holds_all(found: [Place], index: Index, digits: [u8]) -> Bool {
@@ -148,12 +201,14 @@ fn find_meetings(
   at: Size,
   is_wanted: fn(Size) -> Bool,
 ) -> Map<Size, Meetings> {
-  proved require at < billings.size and is_true_of(index, billings) and lists_all(index, billings)
+  proved require at < billings.size and is_true_of(index, billings)
   claim are_all_between(result, billings, at)
   claim every longer in billings[at].entries {
     every other, billing in billings {
       every shorter in billing.entries {
-        if is_wanted(other) { is_found(result, longer, other, shorter) }
+        if is_wanted(other) and lists_all(index, other, billing.entries) {
+          is_found(result, longer, other, shorter)
+        }
       }
     }
   }
@@ -164,7 +219,9 @@ fn find_meetings(
     invariant every done in billings[at].entries[..position] {
       every other, billing in billings {
         every listed in billing.entries {
-          if is_wanted(other) { is_found(found, done, other, listed) }
+          if is_wanted(other) and lists_all(index, other, billing.entries) {
+            is_found(found, done, other, listed)
+          }
         }
       }
     }
@@ -176,7 +233,9 @@ fn find_meetings(
 
     prove every other, billing in billings {
       every i, listed in billing.entries {
-        if extends(longer, listed) { leading.has(Place { billing: other, entry: i }) }
+        if extends(longer, listed) and lists_all(index, other, billing.entries) {
+          leading.has(Place { billing: other, entry: i })
+        }
       }
     } by {
       prove if extends(longer, listed) {
