@@ -8,7 +8,7 @@ import ./invoice { Line, Rate, rate_text }
 import ./period { Period }
 import ./prefix { begins_with }
 import ./rate_card { RateCard }
-import ./schedule { Schedule }
+import ./schedule { Schedule, is_rival }
 
 // An invoice line's rate, put on one entry of the group that its name is mapped to.
 pub data Charge { line: Line, entry: Entry }

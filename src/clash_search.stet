@@ -87,8 +87,26 @@ spec fn Findings.are_for(self, billings: [Billing]) -> Bool {
     }
 }
 
+fn Findings.is_finished(self, at: Size) -> Bool { @waiting[at].is_empty() }
+
 spec fn Findings.follow(self, before: Findings) -> Bool {
-  every name, _ in before.clashes { @clashes.has(name) }
+  (every name, _ in before.clashes { @clashes.has(name) })
+    and @waiting.size == before.waiting.size
+    and every at in 0..before.waiting.size {
+      if before.is_finished(at) { @is_finished(at) }
+    }
+}
+
+// Whether the indexes have all the billings that aren't finished.
+spec fn Findings.are_listed_in(
+  self,
+  indexes: Indexes,
+  billings: [Billing],
+  tariffs: [Size],
+) -> Bool {
+  indexes.are_true_of(billings)
+    and @waiting.size == billings.size
+    and every at in 0..billings.size { @is_finished(at) or indexes.list(billings, tariffs, at) }
 }
 
 // Whether each of our lines has a clash, if they have another rate on this day.
@@ -138,11 +156,12 @@ fn Findings.note(
     }
   }
 
-  if left.size == @waiting[at].size { return }
-
   // A name's earlier lines may have been kept before its clash was found.
-  left.retain(line => not @clashes.has(line.destination))
-  if left.is_empty() { @finished_count += 1 }
+  if left.size < @waiting[at].size {
+    left.retain(line => not @clashes.has(line.destination))
+    if left.is_empty() { @finished_count += 1 }
+  }
+
   @waiting[at] = left
 }
 
@@ -210,7 +229,7 @@ fn Findings.search_others(edit self, billings: [Billing], index: Index, tariffs:
   proved require every other, billing in billings {
     lists_all(index, other, billing.entries)
       or tariffs[other] == tariffs[at]
-      or (@waiting[at].is_empty() and @waiting[other].is_empty())
+      or (@is_finished(at) and @is_finished(other))
   }
 
   claim @are_for(billings) and @follow(old self) and @settle_others(billings, tariffs, at)
@@ -219,8 +238,7 @@ fn Findings.search_others(edit self, billings: [Billing], index: Index, tariffs:
     billings,
     index,
     at,
-    other => tariffs[other] != tariffs[at]
-      and not (@waiting[at].is_empty() and @waiting[other].is_empty()),
+    other => tariffs[other] != tariffs[at] and not (@is_finished(at) and @is_finished(other)),
   )
   prove every other, billing in billings {
     every day: Date {
@@ -273,6 +291,54 @@ proof fn none_missed(
   }
 }
 
+spec fn Findings.settle_all(self, billings: [Billing], tariffs: [Size], at: Size) -> Bool {
+  at < billings.size and @settle_own(billings[at]) and @settle_others(billings, tariffs, at)
+}
+
+proof fn stays_settled(
+  before: Findings,
+  after: Findings,
+  billings: [Billing],
+  tariffs: [Size],
+  at: Size,
+) {
+  require after.follow(before), before.settle_all(billings, tariffs, at)
+  claim after.settle_all(billings, tariffs, at)
+}
+
+// Searches one billing. If it's finished, it need only meet those that aren't.
+fn Findings.search(
+  edit self,
+  billings: [Billing],
+  tariffs: [Size],
+  indexes: Indexes,
+  unfinished: Indexes?,
+  at: Size,
+) {
+  proved require @are_for(billings) and at < billings.size and tariffs.size == billings.size
+  proved require indexes.are_true_of(billings)
+    and every other in 0..billings.size { indexes.list(billings, tariffs, other) }
+  proved require unfinished is not some(fewer) or @are_listed_in(fewer, billings, tariffs)
+  claim @are_for(billings) and @follow(old self) and @settle_all(billings, tariffs, at)
+
+  @search_own(billings, at)
+  needed = if @is_finished(at) and unfinished is some(fewer) { fewer } else { indexes }
+  @search_others(billings, needed.outside(tariffs[at]), tariffs, at)
+}
+
+// Returns the positions of the billings. Each tariff's first goes ahead of the rest, since its
+// search may finish thousands of another tariff's.
+fn search_order(tariffs: [Size]) -> List<Size> {
+  claim every at: Size { result.has(at) == (at < tariffs.size) }
+
+  var firsts = List<Size>(), others = List<Size>()
+  for at, tariff in tariffs {
+    if tariff == at { firsts.push(at) } else { others.push(at) }
+  }
+
+  firsts + others
+}
+
 // Returns a clash for each destination name that has any.
 pub fn find_all(billings: [Billing]) -> Map<Text, Clash> {
   // No clash is missed.
@@ -292,30 +358,30 @@ pub fn find_all(billings: [Billing]) -> Map<Text, Clash> {
     waiting: billings.map(billing => copy billing.schedule.lines),
   }
 
-  // Each tariff's first billing goes ahead of the rest, since one search may finish thousands.
-  // Those that are finished need only meet those that aren't, which are listed again when many have
+  // If many billings list one prefix, the unfinished ones are listed again each time many have
   // gone.
-  order = List.filled_by(billings.size, at => at).sorted_by(at => tariffs[at] != at)
   is_crowded = indexes.whole.any((_, places) => is_many(places.size, billings.size))
   var unfinished: Indexes? = none, left_out = 0
+  order = search_order(tariffs)
   for searched, at in order {
-    invariant every done in order[..searched] {
-      findings.settle_own(billings[done]) and findings.settle_others(billings, tariffs, done)
-    }
+    invariant findings.are_for(billings)
+    invariant unfinished is not some(fewer) or findings.are_listed_in(fewer, billings, tariffs)
+    invariant every done in order[..searched] { findings.settle_all(billings, tariffs, done) }
 
     if is_crowded and is_many(findings.finished_count - left_out, billings.size) {
-      unfinished = Indexes.new(billings, tariffs, other => not findings.waiting[other].is_empty())
+      unfinished = Indexes.new(billings, tariffs, other => not findings.is_finished(other))
       left_out = findings.finished_count
     }
 
-    findings.search_own(billings, at)
-    needed = if findings.waiting[at].is_empty() and unfinished is some(fewer) {
-      fewer
-    } else {
-      indexes
+    spec before = findings
+    findings.search(billings, tariffs, indexes, unfinished, at)
+    prove every done in order[..searched] { findings.settle_all(billings, tariffs, done) } by {
+      stays_settled(before, findings, billings, tariffs, done)
     }
+  }
 
-    findings.search_others(billings, needed.outside(tariffs[at]), tariffs, at)
+  prove every at in 0..billings.size { findings.settle_all(billings, tariffs, at) } by {
+    prove order.has(at)
   }
 
   prove every i in 0..billings.size {

@@ -27,7 +27,8 @@ fn find_overlaps(
   is_wanted: fn(Size) -> Bool,
 ) -> Overlaps {
   from billings, indexes
-  proved require at < billings.size and indexes.are_true_of(billings)
+  proved require at < billings.size and tariffs.size == billings.size
+  proved require indexes.are_true_of(billings)
   claim are_overlaps_of(result, billings, at)
 
   // If its own lines never differ on a day, nor do those of a billing with the same tariff.

@@ -70,16 +70,20 @@ spec fn Indexes.are_true_of(self, billings: [Billing]) -> Bool {
   is_true_of(@whole, billings) and is_true_of(@unusual, billings)
 }
 
+spec fn Indexes.list(self, billings: [Billing], tariffs: [Size], at: Size) -> Bool {
+  at < billings.size
+    and at < tariffs.size
+    and lists_all(@whole, at, billings[at].entries)
+    and (@usual_tariff is not some(usual)
+      or tariffs[at] == usual
+      or lists_all(@unusual, at, billings[at].entries))
+}
+
 fn Indexes.new(billings: [Billing], tariffs: [Size], is_listed: fn(Size) -> Bool) -> Indexes {
   proved require tariffs.size == billings.size
   claim result.are_true_of(billings)
-  claim every at, billing in billings {
-    if is_listed(at) {
-      lists_all(result.whole, at, billing.entries)
-        and (result.usual_tariff is not some(usual)
-          or tariffs[at] == usual
-          or lists_all(result.unusual, at, billing.entries))
-    }
+  claim every at in 0..billings.size {
+    if is_listed(at) { result.list(billings, tariffs, at) }
   }
 
   var counts = Map<Size, Int>()

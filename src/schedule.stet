@@ -79,6 +79,10 @@ pub fn Schedule.rival(self, rate: Rate, dates: Period) -> read Line? {
 
 // Whether two of the lines bill different rates on one day.
 pub fn Schedule.has_own_rivals(self) -> Bool {
+  claim result or every a in @lines {
+    every b in @lines { not is_rival(b, a.rate, a.span()) }
+  }
+
   @lines.any(line => @rival(line.rate, line.span()) is not none)
 }
 
