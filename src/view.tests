@@ -568,6 +568,42 @@ test "at 80 columns, no name, prefix, rate or date is cut short" (
   expect shows(screen, start_column, group_column, "2027-01-02 2027-01-31") == is_dated
 }
 
+// Whether the selected row has this name and group whole, and the prefixes' panel has the group.
+fn shows_selection(screen: Str, name: Str, status: Str, group: Str) -> Bool {
+  lines = screen.lines()
+  header = lines[1].char_list()
+  rate_column = header.find('R') else panic("the header has Rate")
+  group_column = header.find('G') else panic("the header has Group")
+  bottom = lines.find_where(line => line.starts_with("╰")) else panic("it has panels")
+  (above, below) =
+    (lines[..bottom].join("\n"), lines[bottom..].filter(line => line.count("│") == 4).join("\n"))
+  shows(above, 0, rate_column, name)
+    and shows(above, group_column, 80, status + group)
+    and (shows(below, middle, 80, group) or lines[bottom + 1].contains(": {group} "))
+}
+
+const breakout =
+  "International Mobile Special Services Premium Rate Northern Province Operator Breakout Zone"
+
+test "Ctrl-N's refusal and a gap leave the selected name and its group whole" {
+  groups_text = """
+    group,prefix,start,end
+    {breakout} 1,33,2026-01-01,2028-01-01
+    {breakout} 2,447,2026-01-01,2028-01-01
+    {breakout} 3,4478,2026-01-01,2028-01-01
+    """
+  rows = "{breakout} 1,0.0123,2025-01-01,2027-02-01\n{breakout} 2,0.0123,,\n{breakout} 3,0.0456,,"
+  var picker = Picker.of(sheet_for(dated_header + rows, [], groups_text))
+  expect picker.press(ctrl_n).contains(
+    tally_words(2)
+      + " \"{breakout} 3\" is refused."
+      + " Prefixes 4478 and 447 overlap from 2026-01-01 until 2028-01-01 (not included)."
+      + " 4478 is 0.0456 under \"{breakout} 3\", but 447 is 0.0123 under \"{breakout} 2\"."
+  )
+  expect picker.go("") == "{breakout} 1"
+  expect shows_selection(picker.draw(""), "{breakout} 1", "(gap)", "{breakout} 1")
+}
+
 test "the longest name is whole beside dates and the widest rate" {
   name = "N{"Mobile ".repeat(14)}M."
   var picker = Picker.dated(["{name},-922337203.6854775807,2027-01-02,2027-01-31"])
