@@ -1,7 +1,9 @@
 // A Session runs the view with no terminal.
+import arrays
 import io
 import system { FakeDisk }
 import ./invoice { Rate }
+import ./mapping_table
 import ./samples { changing_groups_csv, dated_header, invoice_csv, sheet_for, table_of }
 import ./table_file
 import ./worksheet { Worksheet }
@@ -568,7 +570,7 @@ test "at 80 columns, no name, prefix, rate or date is cut short" (
   expect shows(screen, start_column, group_column, "2027-01-02 2027-01-31") == is_dated
 }
 
-// Whether the selected row has this name and group whole, and the prefixes' panel has the group.
+// Whether the selected row has this name and status whole, and the prefixes' panel has the group.
 fn shows_selection(screen: Str, name: Str, status: Str, group: Str) -> Bool {
   lines = screen.lines()
   header = lines[1].char_list()
@@ -578,7 +580,7 @@ fn shows_selection(screen: Str, name: Str, status: Str, group: Str) -> Bool {
   (above, below) =
     (lines[..bottom].join("\n"), lines[bottom..].filter(line => line.count("│") == 4).join("\n"))
   shows(above, 0, rate_column, name)
-    and shows(above, group_column, 80, status + group)
+    and shows(above, group_column, 80, status)
     and (shows(below, middle, 80, group) or lines[bottom + 1].contains(": {group} "))
 }
 
@@ -601,7 +603,61 @@ test "Ctrl-N's refusal and a gap leave the selected name and its group whole" {
       + " 4478 is 0.0456 under \"{breakout} 3\", but 447 is 0.0123 under \"{breakout} 2\"."
   )
   expect picker.go("") == "{breakout} 1"
-  expect shows_selection(picker.draw(""), "{breakout} 1", "(gap)", "{breakout} 1")
+  expect shows_selection(picker.draw(""), "{breakout} 1", "(gap) {breakout} 1", "{breakout} 1")
+}
+
+// A name of this many characters, which ends with the tag. Its words are this long.
+fn long_name(length: Size, word_length: Size, tag: Str) -> Text {
+  filler = ("Telecommunication".repeat(6)[..word_length] + " ").repeat(50)
+  filler[..length - tag.size] + tag
+}
+
+type NameLength = Int where 3 <= it <= 100
+type WordLength = Int where 1 <= it <= 9 or it == 100
+
+// What the analyst does on the first name, and how the whole of its message ends.
+table Trial  | keys: Str | ending: Str {
+  same_names | "\x0e"    | `but 447 is 0.0123 under "N2".`
+  accept     | "g1\r"    | "To choose another group, type part of its name."
+  refuse     | "g3\r"    | `but 447 is 0.0123 under "N2".`
+  unmap      | "\x18"    | `" is removed.`
+}
+
+test "whatever the message says, it's whole, and so are the selected name and its group" (
+  shorter: NameLength?,
+  word_length: WordLength,
+  is_changed_elsewhere: Bool,
+) {
+  trial = each(Trial.all)
+  [n1, n2, g1, g3, g4] =
+    arrays.map(["N1", "N2", "G1", "G3", "G4"], tag => long_name(shorter else 100, word_length, tag))
+  var groups_text = "group,prefix,start,end\n"
+  for (group, prefix) in [(g1, 33), (n2, 447), (g3, 4478), (g4, 34)] {
+    groups_text.add("{group},{prefix},2026-01-01,2028-01-01\n")
+  }
+
+  rows = "{n1},0.0999,2025-01-01,2027-02-01\n{n2},0.0123,,\n{g3},0.0456,,"
+  var picker = Picker.of(sheet_for(dated_header + rows, [(n1, g1), (n2, n2)], groups_text))
+  if is_changed_elsewhere {
+    io.save("table.json", mapping_table.encode(table_of([(n1, g4), (n2, n2)])))
+  }
+
+  screen = picker.draw(trial.keys)
+  expect shows(screen, 0, 80, trial.ending.replace("N2", n2))
+  expect shows(screen, 0, 80, loss_words(1, n1)) == is_changed_elsewhere
+  expect shows(screen, 0, 80, "It replaces \"{g4}\"") == (is_changed_elsewhere and trial == :accept)
+
+  group = picker.app.sheet.table.mappings.get(n1) else return
+  previewed = if trial == :refuse { g3 } else { group }
+  expect shows_selection(screen, n1, "(gap){group}", previewed)
+  if trial == :refuse {
+    expect shows(screen, 0, middle, g3)
+  } else {
+    // The gap's sentence may wait for a key, even one that does nothing else.
+    later = picker.draw(escape)
+    expect shows(later, 0, 80, "when \"{group}\" has no prefix.")
+    expect shows_selection(later, n1, "(gap){group}", group)
+  }
 }
 
 test "the longest name is whole beside dates and the widest rate" {
