@@ -63,6 +63,8 @@
 - The heading counts names. Tab, Shift-Tab and Enter go to another name's first line, taking names
   in the order of their first lines. With no other name to stop at, they stay on the same line.
 - A prefix that shares no day with the selected line shows "not billed" in place of the rate.
+- While a gap's sentence is waiting for room, the next key clears the change's message, as well as
+  doing its own job.
 - If a name has several clashes, the refusal gives one.
 - A run sees another run's mappings when it next tries a change, and checks the change against them.
   If both change one name, the later change stays, and Ctrl-X names the group that it really

@@ -59,7 +59,11 @@ gone or different, the message adds their number, and the first on the invoice:
 
 ## Keys
 The screen is laid out for 80 columns by 24 rows, or more. A name, a prefix or a rate that doesn't
-fit on its row wraps onto the next. A name of over 100 characters may need a larger screen.
+fit on its row wraps onto the next. The selected name and its group are whole up to 100 characters.
+To make room for them, a gap's sentence may wait for the next key, and the key help may be hidden.
+A larger screen may be needed for longer names, or for characters that take two columns. So it may
+for names near that length whose words nearly all have ten letters or more, beside dates and a long
+rate, under a refusal that also tells of changes elsewhere.
 
 | Key | What it does |
 |-|-|
@@ -120,7 +124,8 @@ screen, or Stet's `io.update`, which locks, writes and syncs the file. They don'
   mapped, the heading's counts, Ctrl-N's message, a gap's words and `not billed`. src/model.tests
   has two analysts press random keys on generated invoices, and compares both screens and the file
   with a plain model after each step.
-- That names, prefixes, rates and dates aren't cut short at 80 columns.
+- That names, prefixes, rates and dates aren't cut short at 80 by 24, and that a long message doesn't
+  cut the selected name or its group.
 - That a change which was written stays on the disk: after a kill, a power cut, a full or failing
   disk, and with several runs at once.
 - A rate sheet of 5,000 names and 300,000 prefixes, undated or with three dated lines for each name.

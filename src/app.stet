@@ -2,7 +2,7 @@
 import io
 import json
 import ./clash { Clash }
-import ./invoice { Line }
+import ./invoice { Line, rate_text }
 import ./news { News, is_lost }
 import ./search { Search }
 import ./table_file { Saved }
@@ -15,6 +15,7 @@ pub type Outcome = saved(Effect) | refused(Clash) | not_saved(reason: Text)
 pub type App {
   pub readonly sheet: Frozen<Worksheet>,
   first_lines: Frozen<List<Size>>,  // the position of each name's first line, in order
+  pub readonly rate_width: Size,    // that of the longest rate, as it's shown
   pub readonly selected_line: Size = 0,
   pub readonly search: Search,
   pub readonly outcome: Outcome? = none,  // shown until the analyst types or moves
@@ -42,6 +43,8 @@ pub fn App.new(take sheet: Worksheet) -> App {
   var app = App {
     search: Search.new(sheet.inputs.groups.keys()),
     first_lines: Frozen.of(find_first_lines(sheet.inputs.lines)),
+    rate_width: sheet.inputs.lines.map(line => rate_text(line.rate).size).max()
+      else panic("the invoice has a line"),
     sheet: Frozen.of(sheet),
   }
 
@@ -75,6 +78,8 @@ pub fn App.set_typed(edit self, typed: Str) {
   @search.set_typed(typed)
   @outcome = none
 }
+
+pub fn App.dismiss_outcome(edit self) { @outcome = none }
 
 pub fn App.select_match(edit self, row: Size) {
   @search.select(row)

@@ -2,12 +2,14 @@
 //
 // Names, prefixes and rates often differ only at their ends. So they're drawn by `ui.text`, which
 // wraps, and not by `ui.label`, which cuts off what doesn't fit.
+part layout
+
 import extra/term_ui as ui
-import extra/tui { Style }
+import extra/tui { Run, Style }
 import ./app { App, Direction, Outcome }
 import ./groups { Entry }
 import ./invoice { Line, rate_text }
-import ./news { News }
+import ./news { Losses, News }
 import ./period
 import ./worksheet { Status, Tally }
 
@@ -19,6 +21,9 @@ const bad = Style { color: :red, bold: true }
 
 // The columns that a panel's corners, and the spaces around its title, take up.
 const title_margins = 4
+
+const search_percent = 40  // of the screen's width
+const message_rows = 3
 
 const max_phone_digits = 15  // by E.164
 
@@ -34,26 +39,42 @@ const undated_columns: List<Column> = [:destination, :rate, :group]
 
 // This runs again after every key, so it changes the state only inside a handler.
 pub fn show(edit app: App, table_path: Path) {
-  invoice_panel(edit app)
+  ui.with_size(
+    (columns, rows) => show_laid_out(edit app, table_path, Layout.new(app, columns, rows))
+  )
+}
+
+fn show_laid_out(edit app: App, table_path: Path, layout: Layout) {
+  if layout.is_gap_waiting {
+    ui.intercept_keys(_ => {
+      app.dismiss_outcome()
+      false
+    })
+  }
+
+  invoice_panel(edit app, layout.invoice_height)
   ui.row(() => {
     search_panel(edit app, table_path)
     prefixes_panel(app)
   })
 
-  message_area(app)
+  message_area(layout.paragraphs)
 
   if ui.is_pressed(:tab, help: "next unmapped") { app.step_to_unmapped(:forward) }
   if ui.is_pressed(:tab, mods: :shift) { app.step_to_unmapped(:backward) }
   if ui.is_pressed(:char('x'), mods: :ctrl, help: "unmap") { app.unmap(table_path) }
   if ui.is_pressed(:char('n'), mods: :ctrl, help: "same names") { app.map_same_names(table_path) }
   if ui.is_pressed(:char('q'), mods: :ctrl, help: "quit") { ui.quit() }
-  ui.key_help()
+  if layout.has_key_help { ui.key_help() }
 }
 
-fn invoice_panel(edit app: App) {
-  has_dates = app.lines().any(line => line.dates is not none)
-  columns: [Column] = if has_dates { Column.all } else { undated_columns }
-  ui.panel(invoice_title(app), () => {
+fn invoice_columns(app: App) -> List<Column> {
+  if app.lines().any(line => line.dates is not none) { Column.all } else { undated_columns }
+}
+
+fn invoice_panel(edit app: App, height: ui.Length) {
+  columns = invoice_columns(app)
+  ui.panel(invoice_title(app), height: height, () => {
     selected = ui.table_list(
       "invoice",
       columns.map(column => ui.TableColumn { title: column.title, width: column.width }),
@@ -78,24 +99,27 @@ fn invoice_cell(app: App, line: Line, column: Column) {
     :rate => ui.text(rate_text(line.rate))
     :start => ui.label(line.dates.map(dates => "{dates.start}") else "")
     :end => ui.label(line.dates.map(dates => "{dates.end}") else "")
-    :group => status_cell(app.sheet.status(line.destination))
+    :group => {
+      cell = status_cell(app.sheet.status(line.destination))
+      ui.text(cell.text, style: cell.style)
+    }
   }
 }
 
-fn status_cell(status: Status) {
+fn status_cell(status: Status) -> Run {
   match status {
-    :unmapped => ui.label("(unmapped)", style: muted)
-    :mapped(group, none) => ui.text(group, style: good)
-    :mapped(group, some(_)) => ui.text("(gap) {group}", style: warning)
-    :refused(group, _) => ui.text("(refused) {group}", style: bad)
-    :group_missing(group) => ui.text("(missing) {group}", style: bad)
+    :unmapped => styled(muted, "(unmapped)")
+    :mapped(group, none) => styled(good, group)
+    :mapped(group, some(_)) => styled(warning, "(gap) {group}")
+    :refused(group, _) => styled(bad, "(refused) {group}")
+    :group_missing(group) => styled(bad, "(missing) {group}")
   }
 }
 
 // The input always has the focus, so this panel gets a key first. Up and Down move through the
 // matches while there's a search, and otherwise go on to the invoice.
 fn search_panel(edit app: App, table_path: Path) {
-  ui.panel("Find a group", width: :percent(40), height: :fill, () => {
+  ui.panel("Find a group", width: :percent(search_percent), height: :fill, () => {
     // These keys are taken here, or one of the other lists would page with them.
     if ui.is_pressed(:page_down) { page_prefixes(:forward) }
     if ui.is_pressed(:page_up) { page_prefixes(:backward) }
@@ -127,17 +151,24 @@ fn match_list(edit app: App) {
   if ui.is_pressed(:escape, help: "clear") { app.set_typed("") }
 }
 
-fn prefixes_panel(app: App) {
-  line = app.line()
-  if app.search.choice() is some(group) { return prefix_table(app, "Preview", group, line) }
-
-  match app.sheet.status(line.destination) {
-    :mapped(group, _) => prefix_table(app, "Mapped", group, line)
-    :refused(group, _) => prefix_table(app, "Refused", group, line)
-    :unmapped | :group_missing(_) => ui.panel("Prefixes", width: :fill, height: :fill, () => {
-      ui.text("This name has no group yet.", style: muted)
-    })
+// Returns the heading of the prefixes' panel, and the group whose prefixes it shows.
+fn shown_group(app: App) -> (Text, Text)? {
+  if app.search.choice() is some(group) { return ("Preview", group) }
+  match app.sheet.status(app.line().destination) {
+    :mapped(group, _) => ("Mapped", group)
+    :refused(group, _) => ("Refused", group)
+    :unmapped | :group_missing(_) => none
   }
+}
+
+fn prefixes_panel(app: App) {
+  if shown_group(app) is some((heading, group)) {
+    return prefix_table(app, heading, group, app.line())
+  }
+
+  ui.panel("Prefixes", width: :fill, height: :fill, () => {
+    ui.text("This name has no group yet.", style: muted)
+  })
 }
 
 // Each of a group's prefixes and its period, beside the line's rate if they share a day.
@@ -156,13 +187,24 @@ fn prefix_table(app: App, heading: Str, group: Str, line: Line) {
   })
 }
 
+fn fits_title(title: Str, columns: Int) -> Bool {
+  tui.display_width(title) + title_margins <= columns
+}
+
 // A title can't wrap, so a name that's too long for it goes inside the panel.
 fn titled_panel(heading: Str, name: Str, children: fn()) {
   ui.with_size((columns, _) => {
     title = "{heading}: {name}"
-    fits = tui.display_width(title) + title_margins <= columns
+    fits = fits_title(title, columns)
     ui.panel(if fits { title } else { heading }, width: :fill, height: :fill, () => {
-      if not fits { ui.text(name) }
+      if not fits {
+        // With a fixed height, it's the children that give way when there's no room.
+        ui.column(
+          height: :fixed(rows_of([styled(plain, name)], columns - borders)),
+          () => ui.text(name),
+        )
+      }
+
       children()
     })
   })
@@ -184,69 +226,66 @@ fn page_prefixes(direction: Direction) {
   ui.scroll_by("prefixes", (end - first) * direction.step)
 }
 
-fn message_area(app: App) {
+fn message_area(paragraphs: [List<Run>]) {
   ui.row(height: :fit, () => {
-    // This margin holds three rows open, so that only an unusually long message moves the panels.
-    ui.column(width: :fixed(1), height: :fixed(3), () => {})
+    // This margin holds some rows open, so that only an unusually long message moves the panels.
+    ui.column(width: :fixed(1), height: :fixed(message_rows), () => {})
     ui.column(width: :fill, () => {
-      if app.outcome is some(outcome) {
-        outcome_message(app, outcome)
-        news_message(app.news)
-      } else {
-        status_message(app)
-      }
-
-      if not app.search.is_active() { gap_message(app) }
+      for runs in paragraphs { ui.styled_text(runs) }
     })
   })
 }
 
-fn outcome_message(app: App, outcome: Outcome) {
+fn message(app: App) -> List<Run> {
+  outcome = app.outcome else return [status_message(app)]
+  outcome_message(app, outcome) + news_message(app.news)
+}
+
+fn styled(style: Style, take text: Text) -> Run { Run { text, style } }
+
+fn outcome_message(app: App, outcome: Outcome) -> List<Run> {
   match outcome {
-    :saved(:mapped) => ui.text("Saved. {next_step(app)}", style: good)
-    :saved(:removed(group)) => ui.text("The mapping to \"{group}\" is removed.", style: good)
-    :saved(:already_removed) =>
-      ui.text("Another run has already removed that mapping.", style: good)
+    :saved(:mapped) => [styled(good, "Saved. {next_step(app)}")]
+    :saved(:removed(group)) => [styled(good, "The mapping to \"{group}\" is removed.")]
+    :saved(:already_removed) => [styled(good, "Another run has already removed that mapping.")]
     :saved(:same_names_mapped(tally)) => tally_message(tally)
-    :refused(clash) => ui.text("Refused. {clash.explanation()}", style: bad)
-    :not_saved(reason) => ui.text("Couldn't save the change: {reason}", style: bad)
+    :refused(clash) => [styled(bad, "Refused. {clash.explanation()}")]
+    :not_saved(reason) => [styled(bad, "Couldn't save the change: {reason}")]
   }
 }
 
-fn tally_message(tally: Tally) {
-  ui.text("Names mapped to a group of the same name: {tally.count}.", style: good)
-  clash = tally.first_refusal else return
-  ui.text("\"{clash.ours.line.destination}\" is refused. {clash.explanation()}", style: bad)
+fn tally_message(tally: Tally) -> List<Run> {
+  count = styled(good, "Names mapped to a group of the same name: {tally.count}.")
+  clash = tally.first_refusal else return [count]
+  [count, styled(bad, "\"{clash.ours.line.destination}\" is refused. {clash.explanation()}")]
 }
 
-fn news_message(found: News) {
-  if found.replaced is some(group) {
-    ui.text("It replaces \"{group}\", saved elsewhere.", style: warning)
+fn news_message(found: News) -> List<Run> {
+  var sentences = List<Text>()
+  if found.replaced is some(group) { sentences.push("It replaces \"{group}\", saved elsewhere.") }
+  if found.losses is some(Losses { count, first }) {
+    sentences.push("Mappings changed or removed elsewhere: {count}, starting with \"{first}\".")
   }
 
-  if found.losses is some(losses) {
-    ui.text(
-      "Mappings changed or removed elsewhere: {losses.count}, starting with \"{losses.first}\".",
-      style: warning,
-    )
-  }
+  sentences.map(sentence => styled(warning, sentence))
 }
 
-fn status_message(app: App) {
+fn status_message(app: App) -> Run {
   match app.sheet.status(app.line().destination) {
-    :refused(_, clash) => ui.text("The saved mapping is refused. {clash.explanation()}", style: bad)
-    :group_missing(group) => ui.text("The saved group, \"{group}\", no longer exists.", style: bad)
-    :unmapped | :mapped(_, _) => ui.text(next_step(app), style: muted)
+    :refused(_, clash) => styled(bad, "The saved mapping is refused. {clash.explanation()}")
+    :group_missing(group) => styled(bad, "The saved group, \"{group}\", no longer exists.")
+    :unmapped | :mapped(_, _) => styled(muted, next_step(app))
   }
 }
 
-fn gap_message(app: App) {
+fn gap_message(app: App) -> Run? {
+  if app.search.is_active() { return none }
   name = app.line().destination
-  :mapped(group, some(gap)) = app.sheet.status(name) else return
-  ui.text(
+  :mapped(group, some(gap)) = app.sheet.status(name) else return none
+  styled(
+    warning,
     "\"{name}\" is billed from {gap.start} until {gap.end} (not included),"
       + " when \"{group}\" has no prefix.",
-    style: warning,
   )
 }
 

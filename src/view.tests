@@ -615,7 +615,7 @@ fn long_name(length: Size, word_length: Size, tag: Str) -> Text {
 type NameLength = Int where 3 <= it <= 100
 type WordLength = Int where 1 <= it <= 9 or it == 100
 
-// What the analyst does on the first name, and how the whole of its message ends.
+// What the analyst does on the selected name, and how the whole of its message ends.
 table Trial  | keys: Str | ending: Str {
   same_names | "\x0e"    | `but 447 is 0.0123 under "N2".`
   accept     | "g1\r"    | "To choose another group, type part of its name."
@@ -627,19 +627,23 @@ test "whatever the message says, it's whole, and so are the selected name and it
   shorter: NameLength?,
   word_length: WordLength,
   is_changed_elsewhere: Bool,
+  lines_above: u8,
 ) {
   trial = each(Trial.all)
   [n1, n2, g1, g3, g4] =
     arrays.map(["N1", "N2", "G1", "G3", "G4"], tag => long_name(shorter else 100, word_length, tag))
   var groups_text = "group,prefix,start,end\n"
-  for (group, prefix) in [(g1, 33), (n2, 447), (g3, 4478), (g4, 34)] {
+  for (group, prefix) in [(g1, 33), (n2, 447), (g3, 4478), (g4, 34), ("Z", 9)] {
     groups_text.add("{group},{prefix},2026-01-01,2028-01-01\n")
   }
 
-  rows = "{n1},0.0999,2025-01-01,2027-02-01\n{n2},0.0123,,\n{g3},0.0456,,"
-  var picker = Picker.of(sheet_for(dated_header + rows, [(n1, g1), (n2, n2)], groups_text))
+  // The lines above are those of a name that needs no attention.
+  above = List.filled_by(lines_above % 10, day => "Z,0.0123,2027-01-1{day},2027-02-01\n").join("")
+  saved: List<(Text, Text)> = [("Z", "Z"), (n2, n2)]
+  rows = "{above}{n1},0.0999,2025-01-01,2027-02-01\n{n2},0.0123,,\n{g3},0.0456,,"
+  var picker = Picker.of(sheet_for(dated_header + rows, saved + [(n1, g1)], groups_text))
   if is_changed_elsewhere {
-    io.save("table.json", mapping_table.encode(table_of([(n1, g4), (n2, n2)])))
+    io.save("table.json", mapping_table.encode(table_of(saved + [(n1, g4)])))
   }
 
   screen = picker.draw(trial.keys)
