@@ -97,3 +97,20 @@ test "two analysts can share a table" with scenarios {
     press(start(), "", "2 of 3 mapped")
   })
 }
+
+test "a no-break space is ignored at the end of a cell, but not inside one" with scenarios {
+  with_files(() => {
+    write_file("invoice.csv", "{dated_header}A,0.01\u{a0},\u{a0}2027-01-01,2027-02-01\u{a0}\n")
+    write_file("groups.csv", "group,prefix,start,end\nAlpha,44\u{a0},2026-01-01\u{a0},2028-01-01\n")
+    expect run_command(arguments).stderr.contains("can't use the terminal")
+    picker = start()
+    press(picker, "alpha\r", "Saved.")
+    expect screen(picker).contains("44     2026-01-01 2028-01-01  0.01")
+
+    write_file("groups.csv", "group,prefix,start,end\nAlpha,4\u{a0}4,2026-01-01,2028-01-01\n")
+    expect run_command(arguments) == CommandResult {
+      exit_code: 1,
+      stderr: "destmap: \"groups.csv\": prefix: must be digits, on line 2\n",
+    }
+  })
+}
