@@ -16,7 +16,8 @@ Down and Enter take the O2 group that starts in February, which is accepted.
 
 ## Files
 `destmap INVOICE GROUPS TABLE` takes three files. The first two are UTF-8 CSV with a header row, and
-may have other columns too.
+may have other columns too. Spaces of any kind at the ends of a cell are ignored, including no-break
+ones. A space inside a rate, a prefix or a date is a mistake.
 
 | File | What it has |
 |-|-|

@@ -7,6 +7,8 @@ import ./period { Period }
 // Why a file can't be used, and where.
 pub data BadFile { message: Text }
 
+const dropped = ascii_set(" \t")
+
 fn column_name(heading: Str) -> Text { unicode.trim(heading).lower_ascii() }
 
 // A named reader refuses any repeated heading, so this adds its position to each that isn't wanted.
@@ -24,8 +26,25 @@ fn number_other_columns(text: Str, wanted: [Text]) -> Text {
   }
 }
 
+// Reads the current row as if no cell had a space of any kind at its ends. The library drops only
+// spaces and tabs, so a row that has others is written out without them, and read again.
+fn decode_trimmed<Row: csv.Csv + Owned>(reader: csv.Reader, options: csv.RecordOptions) -> Row {
+  if reader.row.all(cell => unicode.trim(cell).size == cell.trim_chars(dropped).size) {
+    return reader.decode<Row>(options)
+  }
+
+  var writer = csv.Writer.for_programs(',')
+  writer.write_row(reader.names)
+  for cell in reader.row { writer.write_cell(unicode.trim(cell)) }
+  var rows = csv.decode<Row>(writer.take_text(), ',', options) catch csv.RecordError(problem) {
+    fail csv.RecordError { ..problem, line: reader.line }
+  }
+
+  rows.remove(0)
+}
+
 // Calls `handle` with each row and the number of its line. Columns are found by name, whatever
-// their case or order, and other columns are ignored. ASCII spaces around a cell are dropped.
+// their case or order, and other columns are ignored. Spaces at the ends of a cell are dropped.
 //
 // The file may lack the `optional` columns, but only all of them together.
 pub fn each_row<Row: csv.Csv + Owned>(
@@ -49,7 +68,7 @@ pub fn each_row<Row: csv.Csv + Owned>(
     while reader.next() {
       // A spreadsheet exports an empty row as a line of commas.
       if reader.row.all(cell => unicode.trim(cell).is_empty()) { continue }
-      handle(reader.decode<Row>(options), reader.line)
+      handle(decode_trimmed<Row>(reader, options), reader.line)
     }
   } catch e {
     match e {

@@ -2,7 +2,7 @@
 import csv
 import time { Date }
 import ./csv_rows { BadFile }
-import ./invoice
+import ./invoice { Name }
 import ./period { Period }
 import ./prefix { Prefix }
 
@@ -19,7 +19,7 @@ Row is csv.Csv
 pub fn parse(text: Str) -> Groups {
   var groups = Groups()
   csv_rows.each_row<Row>(text, (row, line_number) => {
-    name = invoice.parse_name(row.group)
+    name = Name.of(row.group)
       else fail BadFile { message: "group: can't be blank, on line {line_number}" }
     digits = prefix.parse(row.prefix)
       else fail BadFile { message: "prefix: must be digits, on line {line_number}" }

@@ -1,7 +1,6 @@
 // A partner's invoice: its destination names, and the rates that it bills for them.
 import csv
 import time { Date }
-import unicode
 import ./csv_rows { BadFile }
 import ./period { Period }
 
@@ -20,13 +19,10 @@ pub spec fn Line.counts_on(self, day: Date) -> Bool {
 // The days on which the line's rate counts.
 pub fn Line.span(self) -> Period { @dates else period.all_time }
 
-// The dates are read as text, since a cell with any kind of space in it is blank.
+// The dates are read as text, since they may be blank.
 data Row { destination: Text, rate: Rate, start: Text = "", end: Text = "" }
 
 Row is csv.Csv
-
-// Drops every kind of space from a cell's ends, since the analyst can't see any of them.
-pub fn parse_name(cell: Str) -> Name? { Name.of(unicode.trim(cell)) }
 
 // Whether `short` is `full` less some zeros that follow its point, and maybe the point too.
 spec fn drops_only_zeros(short: [u8], full: [u8]) -> Bool {
@@ -44,7 +40,7 @@ pub fn rate_text(rate: Rate) -> Text {
 }
 
 fn parse_date(column: Str, cell: Str, line_number: Size) -> Date? {
-  if unicode.trim(cell).is_empty() { return none }
+  if cell.is_empty() { return none }
   Date.parse(cell) else fail BadFile {
     message: "{column}: must be a date, such as 2026-01-02, on line {line_number}",
   }
@@ -62,7 +58,7 @@ fn parse_dates(row: Row, line_number: Size) -> Period? {
 pub fn parse(text: Str) -> List<Line> {
   var lines = Set<Line>()
   csv_rows.each_row<Row>(text, optional: ["start", "end"], (row, line_number) => {
-    destination = parse_name(row.destination)
+    destination = Name.of(row.destination)
       else fail BadFile { message: "destination: can't be blank, on line {line_number}" }
     _ = lines.add(Line { destination, rate: row.rate, dates: parse_dates(row, line_number) })
   })
