@@ -189,6 +189,15 @@ fn entrants_by_name(billings: [Billing]) -> Map<Text, Entrant> {
   entrants
 }
 
+// Returns a clash between two of the billing's own lines.
+fn own_clash(billing: Billing) -> Clash? {
+  claim if result is some(found) { billing.makes(found.ours) and billing.makes(found.theirs) }
+
+  if not billing.schedule.has_own_rivals() { return none }
+  meetings = own_meetings(billing.entries)
+  Overlap { days: days_of(meetings), meetings }.obstacle(billing.schedule, billing.schedule.lines)
+}
+
 // Accepts or refuses a name that hasn't been ruled out.
 fn Contest.decide(edit self, billings: [Billing], name: Str, entrant: Entrant, overlaps: Overlaps) {
   proved require @is_for(billings) and are_overlaps_of(overlaps, billings, entrant.at)
@@ -200,8 +209,8 @@ fn Contest.decide(edit self, billings: [Billing], name: Str, entrant: Entrant, o
 
   ours = Schedule.new(entrant.lines)
   for other, overlap in overlaps {
-    own_clash = if other == entrant.at { overlap.obstacle(ours, ours.lines) } else { none }
-    if (own_clash else overlap.obstacle(ours, @kept[other])) is some(found) {
+    own = if other == entrant.at { overlap.obstacle(ours, ours.lines) } else { none }
+    if (own else overlap.obstacle(ours, @kept[other])) is some(found) {
       @refused[name] = found
       return
     }
@@ -250,12 +259,20 @@ pub fn find_refusals(billings: [Billing], new_names: Set<Text>) -> Map<Text, Cla
     if contest.refused.has(name) { continue }
     entrant = entrants.get(name) else panic("each new name has a billing")
     at = entrant.at
+
+    // A name that has a group to itself may be refused without meeting any other.
+    is_alone = billings[at].schedule.lines.all(line => line.destination == name)
+    if is_alone and own_clash(billings[at]) is some(found) {
+      contest.refused[name] = found
+      continue
+    }
+
     if not shared.has(at) {
       shared[at] = find_overlaps(billings, indexes, tariffs, at, other => contest.has_say(other))
     }
 
     contest.decide(billings, name, entrant, shared[at])
-    if entrant.lines.size == billings[at].schedule.lines.size { shared.swap_remove(at) }
+    if is_alone { shared.swap_remove(at) }
   }
 
   contest.refused

@@ -19,6 +19,7 @@ pub type Rates =
   | alike     // the same three lines for each name
   | last_odd  // the same, but for the last name's last line
   | own       // three lines at rates that no other name has
+  | at_once   // the same, but on the same days, so that each name clashes with itself
 
 fn day(offset: Int) -> Date {
   Date { year: 2027, month: 1, day: 1 }.plus_days(offset) else panic("that's a date")
@@ -56,6 +57,7 @@ pub fn write_invoice(rates: Rates) {
         :last_odd if zone == count - 1 and at == 2 => "0.09,{third}"
         :alike | :last_odd => "0.0{at + 1},{third}"
         :own => "0.{at + 1}{zone.zero_pad(4)},{third}"
+        :at_once => "0.{at + 1}{zone.zero_pad(4)},{day(0)},{day(30)}"
       }
 
       text.add("Zone {zone},{terms}\n")
