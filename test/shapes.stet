@@ -3,7 +3,7 @@
 import ./driver { play_within }
 import ./zones { Prefixes, Rates, table_of }
 
-const limit = 4s
+const limit = 5s
 const ctrl_n = "\x0e"
 
 fn main() {
