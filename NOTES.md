@@ -48,6 +48,7 @@
 - An invoice with only one of the columns `start` and `end` is a mistake, and so is a row with only
   one of those cells blank. A cell that has only spaces, of any kind, is blank.
 - A prefix is digits. A leading + is dropped, and leading zeros count, so 0044 doesn't overlap 44.
+- A space is any that Unicode calls white space. A zero-width space isn't one.
 - A period that doesn't end after its start is a mistake in the file.
 - A mistake in any file stops the program before the screen opens, with exit code 1. A table that
   can't be read is never written over. Quitting exits with 0, and Ctrl-C with 130.

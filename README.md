@@ -129,10 +129,27 @@ screen, or Stet's `io.update`, which locks, writes and syncs the file. They don'
   cut the selected name or its group.
 - That a change which was written stays on the disk: after a kill, a power cut, a full or failing
   disk, and with several runs at once.
-- A rate sheet of 5,000 names and 300,000 prefixes, undated or with three dated lines for each name.
-  Timed by hand, a mapping takes about 0.2 seconds. It's no slower if thousands of names, rates or
-  dates share a group. It is if thousands of mapped groups each list the same prefixes: 5,000 copies
-  of one group of 60 take about 4 seconds, and so do 1,000 copies whose lines' dates all differ.
-- Ctrl-N on 5,000 names and 300,000 different prefixes. Timed by hand, it takes about 0.1 seconds,
-  and up to one second when thousands of the names clash. On those 5,000 copies of one group, with
-  one name at another rate, it takes about 11 seconds.
+- The speeds below. The scripts in test/ hold the first three shapes to time limits, and the rest
+  were timed by hand.
+
+## Speed
+These are the seconds that a release took, with 5,000 names and 300,000 rows of prefixes. Opening
+and Enter are timed with the other names mapped, and Ctrl-N with no table.
+
+| The groups | The rates | Opening | Enter | Ctrl-N |
+|-|-|-|-|-|
+| Each overlaps hundreds of others | Daily for a month, with 2% of names at odds | 0.7 | 0.3 | 0.7 |
+| All list the same 60 prefixes | Three dated lines, with one name at odds | 0.2 | 0.1 | 0.2 |
+| All share one short prefix | Three dated lines, at each name's own rates | 0.3 | 0.2 | 0.3 |
+| None overlap | Undated, or three dated lines | 0.4 | 0.2 | 0.2 |
+| All list the same prefixes, or share one | Daily for a month, with 2% of names at odds | 0.9 | 1.1 | 1.1 |
+
+It's no slower if thousands of names, rates or dates share one group. Three shapes are still slow,
+and while a change takes over five seconds, another run's may fail as busy:
+- Thousands of groups list one prefix, and hundreds of their names don't clash, though thousands of
+  the others disagree with each other. With daily rates, half the names at odds on one day, and a
+  tenth not billed for that day, each step takes about 20 seconds.
+- Thousands of groups at different rates list one prefix, but only for days that aren't billed. Each
+  step takes about 25 seconds.
+- The lines have over 100,000 different days, which is centuries, with the latest first. Each step
+  takes over 8 seconds.
