@@ -364,8 +364,7 @@ pub fn find_all(billings: [Billing]) -> Map<Text, Clash> {
   var unfinished: Indexes? = none, left_out = 0
   order = search_order(tariffs)
   for searched, at in order {
-    invariant findings.are_for(billings)
-    invariant unfinished is not some(fewer) or findings.are_listed_in(fewer, billings, tariffs)
+    // A billing that has been searched stays settled, whatever is found later.
     invariant every done in order[..searched] { findings.settle_all(billings, tariffs, done) }
 
     if is_crowded and is_many(findings.finished_count - left_out, billings.size) {

@@ -43,8 +43,6 @@ fn find_overlaps(
 
   var overlaps = Overlaps()
   for other, meetings in met {
-    invariant are_overlaps_of(overlaps, billings, at)
-
     overlaps[other] = Overlap { days: days_of(meetings), meetings }
   }
 

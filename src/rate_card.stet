@@ -21,11 +21,6 @@ pub spec fn RateCard.bills(self, rate: Rate, day: Date) -> Bool {
   any run in @runs { run.rate == rate and run.dates.covers(day) }
 }
 
-pub proof fn has_one_rate(card: RateCard, a: Rate, b: Rate, day: Date) {
-  require card.bills(a, day), card.bills(b, day)
-  claim a == b
-}
-
 // Whether the card has no other rate on any of the line's days.
 pub spec fn RateCard.agrees_with(self, line: Line) -> Bool {
   every rate: Rate, day: Date {

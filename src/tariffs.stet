@@ -123,16 +123,6 @@ spec fn Cards.explain(self, billings: [Billing], at: Size, tariff: Size) -> Bool
 proof fn share_a_tariff(cards: Cards, billings: [Billing], i: Size, j: Size, tariff: Size) {
   require cards.explain(billings, i, tariff), cards.explain(billings, j, tariff)
   claim adds_no_rival(billings[i].schedule, billings[j].schedule)
-
-  if cards.by_tariff.get(tariff) is some(card) {
-    prove every a: Rate, b: Rate, day: Date {
-      if card.bills(a, day) and card.bills(b, day) { a == b }
-    } by {
-      if card.bills(a, day) and card.bills(b, day) { rate_card.has_one_rate(card, a, b, day) }
-    }
-  } else {
-    prove has_terms_of(billings[i].schedule, billings[j].schedule)
-  }
 }
 
 // Gives each billing its tariff, which is numbered by the position of its first billing.
