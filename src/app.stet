@@ -3,7 +3,7 @@ import io
 import json
 import ./clash { Clash }
 import ./invoice { Line, rate_text }
-import ./news { News, is_lost }
+import ./news { News }
 import ./search { Search }
 import ./table_file { Saved }
 import ./worksheet { Change, Effect, Worksheet }
@@ -185,7 +185,8 @@ fn App.save_change(edit self, table_path: Path, change: Change) {
   // No mapping of the invoice's names changes on the screen without a word, unless it's the one
   // that the analyst asked to change.
   claim every line in @lines() {
-    if is_lost(line.destination, (old @sheet).table, @sheet.table) {
+    earlier = (old @sheet).table.mappings.get(line.destination)
+    if earlier is not none and @sheet.table.mappings.get(line.destination) != earlier {
       @news.losses is not none
         or (change is :map(name, _) | :unmap(name) and name == line.destination)
     }

@@ -9,7 +9,7 @@ pub data Losses { count: Size, first: Text }
 pub data News { replaced: Text? = none, losses: Losses? = none }
 
 // Whether this run had a mapping of the name, which is gone or different in the table it found.
-pub fn is_lost(name: Str, had: Table, found: Table) -> Bool {
+fn is_lost(name: Str, had: Table, found: Table) -> Bool {
   had.mappings.get(name) is some(group) and found.mappings.get(name) != group
 }
 
