@@ -1,5 +1,4 @@
 // A Session runs the view with no terminal.
-import arrays
 import io
 import system { FakeDisk }
 import ./invoice { Rate }
@@ -630,8 +629,9 @@ test "whatever the message says, it's whole, and so are the selected name and it
   lines_above: u8,
 ) {
   trial = each(Trial.all)
-  [n1, n2, g1, g3, g4] =
-    arrays.map(["N1", "N2", "G1", "G3", "G4"], tag => long_name(shorter else 100, word_length, tag))
+  [n1, n2, g1, g3, g4] = ["N1", "N2", "G1", "G3", "G4"].map(
+    tag => long_name(shorter else 100, word_length, tag)
+  ) else panic("there are five")
   var groups_text = "group,prefix,start,end\n"
   for (group, prefix) in [(g1, 33), (n2, 447), (g3, 4478), (g4, 34), ("Z", 9)] {
     groups_text.add("{group},{prefix},2026-01-01,2028-01-01\n")
