@@ -16,8 +16,9 @@ Down and Enter take the O2 group that starts in February, which is accepted.
 
 ## Files
 `destmap INVOICE GROUPS TABLE` takes three files. The first two are UTF-8 CSV with a header row, and
-may have other columns too. Spaces of any kind at the ends of a cell are ignored, including no-break
-ones. A space inside a rate, a prefix or a date is a mistake.
+are read once, at the start. Columns under any other headings than those below are ignored. So are
+spaces of any kind at the ends of a cell, including no-break ones. A space inside a rate, a prefix or
+a date is a mistake.
 
 | File | What it has |
 |-|-|
@@ -32,7 +33,8 @@ shows `not billed`.
 
 A name has a gap if one of its dated lines covers a day on which its group has no prefix at all.
 The mapping is saved and counts as mapped, but it's marked `(gap)`, and Enter, Tab and Shift-Tab
-stop at it as at an unmapped name. The message gives the first such run of days:
+stop at it as at an unmapped name. A new run may start there too. The message gives the first such
+run of days:
 
     "Peru" is billed from 2027-01-20 until 2027-01-25 (not included), when "Lima"
     has no prefix.
@@ -74,7 +76,7 @@ rate, under a refusal that also tells of changes elsewhere.
 | Tab, Shift-Tab | Go to the next or the previous unmapped name |
 | Page Up, Page Down | Scroll the group's prefixes |
 | Escape | Clears what's typed |
-| Ctrl-X | Removes the name's mapping |
+| Ctrl-X | Removes the name's mapping, if this screen shows one |
 | Ctrl-N | Maps names that have no saved mapping to the groups of the same name |
 | Ctrl-Q | Quits |
 
