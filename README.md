@@ -146,12 +146,10 @@ and Enter are timed with the other names mapped, and Ctrl-N with no table.
 | None overlap | Undated, or three dated lines | 0.4 | 0.2 | 0.2 |
 | All list the same prefixes, or share one | Daily for a month, with 2% of names at odds | 0.9 | 1.1 | 1.1 |
 
-It's no slower if thousands of names, rates or dates share one group. Three shapes are still slow,
+It's no slower if thousands of names, rates or dates share one group. Two shapes are still slow,
 and while a change takes over five seconds, another run's may fail as busy:
 - Thousands of groups list one prefix, and hundreds of their names don't clash, though thousands of
   the others disagree with each other. With daily rates, half the names at odds on one day, and a
   tenth not billed for that day, each step takes about 20 seconds.
 - Thousands of groups at different rates list one prefix, but only for days that aren't billed. Each
   step takes about 25 seconds.
-- The lines have over 100,000 different days, which is centuries, with the latest first. Each step
-  takes over 8 seconds.

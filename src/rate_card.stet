@@ -1,24 +1,30 @@
 // Collects lines that agree: no two of them bill different rates on one day.
+import sorted { SortedMap }
 import time { Date }
 import ./invoice { Line, Rate }
 import ./period { Period }
 
 data Run { dates: Period, rate: Rate }
 
-// The runs are in order, and share no day.
-pub type RateCard { runs: List<Run> = [] }
-  claim every later in 0..@runs.size {
-    every earlier in 0..later { @runs[earlier].dates.end <= @runs[later].dates.start }
+// The runs share no day, and are kept by their ends. They aren't in a list, since lines come in any
+// order, and each one that went in early would move all the rest.
+pub type RateCard { runs: SortedMap<Date, Run> }
+  claim @runs.is_valid()
+  claim every entry in @runs.entries() { entry.key == entry.value.dates.end }
+  claim every a in @runs.entries() {
+    every b in @runs.entries() {
+      if a.key < b.key { a.key <= b.value.dates.start }
+    }
   }
 
 pub fn RateCard.new() -> RateCard {
   claim every rate: Rate, day: Date { not result.bills(rate, day) }
 
-  RateCard {}
+  RateCard { runs: SortedMap.new() }
 }
 
 pub spec fn RateCard.bills(self, rate: Rate, day: Date) -> Bool {
-  any run in @runs { run.rate == rate and run.dates.covers(day) }
+  any entry in @runs.entries() { entry.value.rate == rate and entry.value.dates.covers(day) }
 }
 
 // Whether the card has no other rate on any of the line's days.
@@ -28,27 +34,32 @@ pub spec fn RateCard.agrees_with(self, line: Line) -> Bool {
   }
 }
 
-// Returns the positions from and until which the runs share a day with these dates.
-fn RateCard.runs_during(self, dates: Period) -> (Size, Size) {
-  claim result.0 <= result.1 <= @runs.size
-  claim every at, run in @runs {
-    (at < result.0) == (run.dates.end <= dates.start)
-      and (at < result.1) == (run.dates.start < dates.end)
+// Returns the earliest run that shares a day with these dates.
+fn RateCard.first_run_during(self, dates: Period) -> Run? {
+  claim if result is some(run) {
+    period.overlap(run.dates, dates) and any entry in @runs.entries() { entry.value == run }
+  } else {
+    every entry in @runs.entries() { not period.overlap(entry.value.dates, dates) }
   }
 
-  first = @runs.partition_point(run => run.dates.end <= dates.start)
-  var end = first
-  while end < @runs.size and @runs[end].dates.start < dates.end { end += 1 }
-  (first, end)
+  var later = @runs.iter().greater_than(dates.start)
+  run = (try later.next()).value
+  if run.dates.start < dates.end { run } else { none }
 }
 
 pub fn RateCard.allows(self, line: Line) -> Bool {
   claim if result { @agrees_with(line) }
 
-  (first, end) = @runs_during(line.span())
-  @runs[first..end].all(run => run.rate == line.rate)
+  dates = line.span()
+  for entry in @runs.iter().greater_than(dates.start) {
+    if dates.end <= entry.value.dates.start { break }
+    if entry.value.rate != line.rate { return false }
+  }
+
+  true
 }
 
+// The line and the runs that share a day with it become one run.
 pub fn RateCard.add(edit self, line: Line) {
   proved require @agrees_with(line)
   claim every rate: Rate, day: Date {
@@ -66,14 +77,30 @@ pub fn RateCard.add(edit self, line: Line) {
   }
 
   var dates = line.span()
-  (first, end) = @runs_during(dates)
-  prove every at in first..end { @runs[at].rate == line.rate } by {
-    prove @bills(@runs[at].rate, period.shared(@runs[at].dates, dates).start)
+  while @first_run_during(dates) is some(run) {
+    invariant dates.start <= line.span().start and line.span().end <= dates.end
+    invariant every day: Date {
+      if dates.covers(day) { line.span().covers(day) or (old self).bills(line.rate, day) }
+    }
+
+    invariant every rate: Rate, day: Date {
+      if @bills(rate, day) { (old self).bills(rate, day) }
+    }
+
+    invariant every rate: Rate, day: Date {
+      if (old self).bills(rate, day) {
+        @bills(rate, day) or (rate == line.rate and dates.covers(day))
+      }
+    }
+
+    prove run.rate == line.rate by {
+      prove @bills(run.rate, period.shared(run.dates, dates).start)
+    }
+
+    dates = period.hull(dates, run.dates)
+    if dates == run.dates { return }
+    _ = @runs.remove(run.dates.end)
   }
 
-  if first < end {
-    dates = period.hull(dates, period.hull(@runs[first].dates, @runs[end - 1].dates))
-  }
-
-  @runs.replace_range(first, end, [Run { dates, rate: line.rate }])
+  _ = @runs.put(dates.end, Run { dates, rate: line.rate })
 }

@@ -21,7 +21,7 @@ pub type Rates =
   | own       // three lines at rates that no other name has
   | at_once   // the same, but on the same days, so that each name clashes with itself
 
-fn day(offset: Int) -> Date {
+pub fn day(offset: Int) -> Date {
   Date { year: 2027, month: 1, day: 1 }.plus_days(offset) else panic("that's a date")
 }
 
