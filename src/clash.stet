@@ -1,5 +1,5 @@
 // Finds overlapping prefixes that would carry different rates on one day.
-part clash_search, contest, meetings, tariffs
+part clash_search, contest, meetings, overlap, tariffs
 
 import time { Date }
 import ./days { Days }

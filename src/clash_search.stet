@@ -16,62 +16,6 @@ pub spec fn is_made(charge: Charge, billings: [Billing]) -> Bool {
   any billing in billings { billing.makes(charge) }
 }
 
-// Which of a meeting's entries is ours.
-type Side = longer | shorter
-
-spec fn are_seen_from(meetings: Meetings, side: Side, ours: Billing, theirs: Billing) -> Bool {
-  match side {
-    :longer => are_between(meetings, ours.entries, theirs.entries)
-    :shorter => are_between(meetings, theirs.entries, ours.entries)
-  }
-}
-
-// Returns our entry, and then theirs.
-fn Meeting.seen_from(self, side: Side) -> (Entry, Entry) {
-  if side == :longer { (@longer, @shorter) } else { (@shorter, @longer) }
-}
-
-// Returns a clash between our line and one of theirs, at one of the meetings.
-fn first_clash(line: Line, side: Side, theirs: Schedule, meetings: Meetings) -> Clash? {
-  proved require every dates, meeting in meetings { meeting.lasts(dates) }
-  claim if result is some(found) {
-    found.ours.line == line and theirs.lines.has(found.theirs.line) and any _, meeting in meetings {
-      meeting.seen_from(side) == (found.ours.entry, found.theirs.entry)
-    }
-  } else {
-    every day: Date { not (has_day(meetings, day) and theirs.opposes(line, day)) }
-  }
-
-  for dates, meeting in meetings {
-    billed = period.common(line.span(), dates) else continue
-    rival = theirs.rival(line.rate, billed) else continue
-    (our_entry, their_entry) = meeting.seen_from(side)
-    return Clash {
-      ours: Charge { line, entry: our_entry },
-      theirs: Charge { line: rival, entry: their_entry },
-    }
-  }
-
-  none
-}
-
-// A clash has a line on each side, so it's enough to try the side that has fewer.
-fn has_clash(a: Schedule, b: Schedule, days: Days) -> Bool {
-  claim every day: Date {
-    if days.has(day)
-        and (a.lines.any(line => b.opposes(line, day))
-          or b.lines.any(line => a.opposes(line, day))) {
-      result
-    }
-  }
-
-  if a.lines.size <= b.lines.size {
-    a.lines.any(line => b.has_rival(line, days))
-  } else {
-    b.lines.any(line => a.has_rival(line, days))
-  }
-}
-
 // The clashes so far, and each billing's lines that may still need one. A billing is finished
 // once it has no such lines.
 data Findings { clashes: Map<Text, Clash>, waiting: List<List<Line>>, finished_count: Size = 0 }
@@ -116,25 +60,20 @@ spec fn Findings.settle(self, ours: Billing, theirs: Billing, day: Date) -> Bool
   }
 }
 
-// `days` has the meetings' dates. They seldom make more than a few runs, however many they are.
+// Gives a clash to each of our waiting names that has one with the other billing, in this overlap.
 fn Findings.note(
   edit self,
   billings: [Billing],
   at: Size,
   side: Side,
   other: Size,
-  meetings: Meetings,
-  days: Days,
+  overlap: Overlap,
 ) {
   proved require @are_for(billings) and at < billings.size and other < billings.size
-  proved require are_seen_from(meetings, side, billings[at], billings[other])
-  proved require every day: Date {
-    if has_day(meetings, day) { days.has(day) }
-  }
-
+  proved require overlap.is_seen_from(side, billings[at], billings[other])
   claim @are_for(billings) and @follow(old self)
   claim every day: Date {
-    if has_day(meetings, day) { @settle(billings[at], billings[other], day) }
+    if has_day(overlap.meetings, day) { @settle(billings[at], billings[other], day) }
   }
 
   theirs = billings[other].schedule
@@ -144,12 +83,13 @@ fn Findings.note(
     invariant every name, found in @clashes { found.is_for(name, billings) }
     invariant every done in @waiting[at][..checked] {
       @clashes.has(done.destination)
-        or (left.has(done)
-          and every day: Date { not (has_day(meetings, day) and theirs.opposes(done, day)) })
+        or (left.has(done) and every day: Date {
+          not (has_day(overlap.meetings, day) and theirs.opposes(done, day))
+        })
     }
 
     if @clashes.has(line.destination) { continue }
-    if theirs.has_rival(line, days) and first_clash(line, side, theirs, meetings) is some(found) {
+    if overlap.first_clash(line, side, theirs) is some(found) {
       @clashes[line.destination] = found
     } else {
       left.push(line)
@@ -179,8 +119,7 @@ fn Findings.search_own(edit self, billings: [Billing], at: Size) {
   claim @are_for(billings) and @follow(old self) and @settle_own(billings[at])
 
   if billings[at].schedule.has_own_rivals() {
-    meetings = own_meetings(billings[at].entries)
-    @note(billings, at, :longer, at, meetings, days_of(meetings))
+    @note(billings, at, :longer, at, Overlap.new(own_meetings(billings[at].entries)))
   }
 }
 
@@ -188,18 +127,17 @@ spec fn Findings.settle_both(self, a: Billing, b: Billing, day: Date) -> Bool {
   @settle(a, b, day) and @settle(b, a, day)
 }
 
-fn Findings.search_pair(edit self, billings: [Billing], at: Size, other: Size, meetings: Meetings) {
+fn Findings.search_pair(edit self, billings: [Billing], at: Size, other: Size, overlap: Overlap) {
   proved require @are_for(billings) and at < billings.size and other < billings.size
-  proved require are_between(meetings, billings[at].entries, billings[other].entries)
+  proved require are_between(overlap.meetings, billings[at].entries, billings[other].entries)
   claim @are_for(billings) and @follow(old self)
   claim every day: Date {
-    if has_day(meetings, day) { @settle_both(billings[at], billings[other], day) }
+    if has_day(overlap.meetings, day) { @settle_both(billings[at], billings[other], day) }
   }
 
-  days = days_of(meetings)
-  if has_clash(billings[at].schedule, billings[other].schedule, days) {
-    @note(billings, at, :longer, other, meetings, days)
-    @note(billings, other, :shorter, at, meetings, days)
+  if overlap.has_clash(billings[at].schedule, billings[other].schedule) {
+    @note(billings, at, :longer, other, overlap)
+    @note(billings, other, :shorter, at, overlap)
   }
 }
 
@@ -249,17 +187,17 @@ fn Findings.search_others(edit self, billings: [Billing], index: Index, tariffs:
     }
   }
 
-  for other, meetings in met {
+  pairs = met.into_list()
+  spec all_pairs = pairs
+  for searched, (other, meetings) in take pairs {
     invariant @are_for(billings) and @follow(old self)
-    invariant every done, found in met {
+    invariant every done in all_pairs[..searched] {
       every day: Date {
-        if not _rest.has(done) and has_day(found, day) {
-          @settle_both(billings[at], billings[done], day)
-        }
+        if has_day(done.1, day) { @settle_both(billings[at], billings[done.0], day) }
       }
     }
 
-    @search_pair(billings, at, other, meetings)
+    @search_pair(billings, at, other, Overlap.new(meetings))
   }
 }
 

@@ -6,9 +6,6 @@
 // waiting there. So a clash is found from its longer side, whichever name comes first.
 part of clash
 
-// Where one billing's prefixes begin with another's. `days` has the meetings' dates.
-data Overlap { meetings: Meetings, days: Days }
-
 // One billing's overlaps, by the other's position, which may be its own.
 type Overlaps = Map<Size, Overlap>
 
@@ -42,48 +39,9 @@ fn find_overlaps(
   if has_rivals { met[at] = own_meetings(billings[at].entries) }
 
   var overlaps = Overlaps()
-  for other, meetings in met {
-    overlaps[other] = Overlap { days: days_of(meetings), meetings }
-  }
+  for other, meetings in take met { overlaps[other] = Overlap.new(meetings) }
 
   overlaps
-}
-
-// Whether the charges are on the two sides of one of the meetings.
-spec fn Overlap.joins(self, longer: Charge, shorter: Charge) -> Bool {
-  any _, meeting in @meetings {
-    meeting.longer == longer.entry and meeting.shorter == shorter.entry
-  }
-}
-
-// Returns a clash between a line on the shorter side and one on the longer.
-fn Overlap.clash_of(self, line: Line, longer: Schedule) -> Clash? {
-  proved require every dates, meeting in @meetings { meeting.lasts(dates) }
-  claim if result is some(found) {
-    found.ours.line == line
-      and longer.lines.has(found.theirs.line)
-      and @joins(found.theirs, found.ours)
-  }
-
-  if longer.has_rival(line, @days) { first_clash(line, :shorter, longer, @meetings) } else { none }
-}
-
-// Returns a clash between one of our lines, on the longer side, and one of theirs.
-fn Overlap.obstacle(self, ours: Schedule, theirs: [Line]) -> Clash? {
-  proved require every dates, meeting in @meetings { meeting.lasts(dates) }
-  claim if result is some(found) {
-    ours.lines.has(found.ours.line)
-      and theirs.has(found.theirs.line)
-      and @joins(found.ours, found.theirs)
-  }
-
-  for line in theirs {
-    if @clash_of(line, ours) is some(found) {
-      return Clash { ours: found.theirs, theirs: found.ours }
-    }
-  }
-
-  none
 }
 
 data Contest {
@@ -154,7 +112,8 @@ fn Contest.rule_out(edit self, billings: [Billing], at: Size, ours: Schedule, ov
     for line in @waiting[other] {
       invariant @has_reasons(billings)
 
-      if overlap.clash_of(line, ours) is some(found) and @unaccepted.has(line.destination) {
+      if overlap.first_clash(line, :shorter, ours) is some(found)
+          and @unaccepted.has(line.destination) {
         @refused[line.destination] = found
       }
     }
@@ -192,8 +151,7 @@ fn own_clash(billing: Billing) -> Clash? {
   claim if result is some(found) { billing.makes(found.ours) and billing.makes(found.theirs) }
 
   if not billing.schedule.has_own_rivals() { return none }
-  meetings = own_meetings(billing.entries)
-  Overlap { days: days_of(meetings), meetings }.obstacle(billing.schedule, billing.schedule.lines)
+  Overlap.new(own_meetings(billing.entries)).obstacle(billing.schedule, billing.schedule.lines)
 }
 
 // Accepts or refuses a name that hasn't been ruled out.

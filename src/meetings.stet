@@ -161,14 +161,6 @@ spec fn has_day(meetings: Meetings, day: Date) -> Bool {
   any dates, _ in meetings { dates.covers(day) }
 }
 
-fn days_of(meetings: Meetings) -> Days {
-  claim every day: Date {
-    if has_day(meetings, day) { result.has(day) }
-  }
-
-  Days.of(meetings.keys())
-}
-
 fn own_meetings(entries: [Entry]) -> Meetings {
   claim are_between(result, entries, entries)
   claim every entry in entries { result.has(entry.period) }
