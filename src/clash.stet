@@ -1,5 +1,22 @@
 // Finds overlapping prefixes that would carry different rates on one day.
-part clash_search, contest, meetings, overlap, tariffs
+//
+// A *billing* is a group's entries, each a prefix and a period, with the invoice lines that are
+// mapped to it. One line on one entry is a *charge*, and two charges that give a call two rates are
+// a *clash*. Thousands of lines may share thousands of prefixes, so the charges are never listed.
+// Instead, a search goes through these steps:
+//
+// 1. It sorts the billings into *tariffs*, within which they needn't be compared (tariffs.stet). A
+//    tariff whose lines all agree has a *card* of its rate on each day (rate_card.stet), which
+//    tells whether another billing can join it.
+// 2. It lists the billings' entries by prefix, in *indexes* (indexes.stet).
+// 3. For one billing, it looks up there the prefixes that its own begin with. Two such entries
+//    whose periods share a day are a *meeting* (meetings.stet). Rates play no part in this.
+// 4. Its meetings with one other billing are an *overlap* (overlap.stet), on whose days it looks
+//    for two lines at different rates. Each billing's *schedule* finds those (schedule.stet).
+//
+// There are two searches. `find_all` gives a clash for every name that has one (clash_search.stet).
+// `find_refusals` decides which of Ctrl-N's names have to give way (contest.stet).
+part clash_search, contest, indexes, meetings, overlap, tariffs
 
 import time { Date }
 import ./days { Days }
@@ -31,6 +48,17 @@ fn common_days(a: Charge, b: Charge) -> Period? { period.common(try a.days(), tr
 // Whether a call to this number on this day is billed at the charge's rate.
 pub spec fn Charge.prices(self, number: [u8], day: Date) -> Bool {
   begins_with(number, @entry.prefix.bytes) and @applies_on(day)
+}
+
+// A group's entries, and the lines that are mapped to it.
+pub data Billing { entries: [Entry], schedule: Schedule }
+
+pub spec fn Billing.makes(self, charge: Charge) -> Bool {
+  @entries.has(charge.entry) and @schedule.lines.has(charge.line)
+}
+
+pub spec fn is_made(charge: Charge, billings: [Billing]) -> Bool {
+  any billing in billings { billing.makes(charge) }
 }
 
 pub fn conflict(a: Charge, b: Charge) -> Bool {

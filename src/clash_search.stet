@@ -1,20 +1,5 @@
-// Finds the clashes among mapped groups.
-//
-// Thousands of lines may share a group of thousands of prefixes, so the charges are never listed.
-// The search first finds the dates on which two groups' prefixes overlap, and then looks for lines
-// of those groups that have different rates on those dates.
+// Finds a clash for every mapped name that has one, by the steps that clash.stet describes.
 part of clash
-
-// A group's entries, and the lines that are mapped to it.
-pub data Billing { entries: [Entry], schedule: Schedule }
-
-pub spec fn Billing.makes(self, charge: Charge) -> Bool {
-  @entries.has(charge.entry) and @schedule.lines.has(charge.line)
-}
-
-pub spec fn is_made(charge: Charge, billings: [Billing]) -> Bool {
-  any billing in billings { billing.makes(charge) }
-}
 
 // The clashes so far, and each billing's lines that may still need one. A billing is finished
 // once it has no such lines.
