@@ -8,15 +8,17 @@
 // 1. It sorts the billings into *tariffs*, within which they needn't be compared (tariffs.stet). A
 //    tariff whose lines all agree has a *card* of its rate on each day (rate_card.stet), which
 //    tells whether another billing can join it.
-// 2. It lists the billings' entries by prefix, in *indexes* (indexes.stet).
+// 2. It lists the billings' entries by prefix, in *indexes* (indexes.stet). An index may leave out
+//    billings that would only be passed over, which saves time and changes no answer.
 // 3. For one billing, it looks up there the prefixes that its own begin with. Two such entries
 //    whose periods share a day are a *meeting* (meetings.stet). Rates play no part in this.
 // 4. Its meetings with one other billing are an *overlap* (overlap.stet), on whose days it looks
 //    for two lines at different rates. Each billing's *schedule* finds those (schedule.stet).
 //
-// There are two searches. `find_all` gives a clash for every name that has one (clash_search.stet).
-// `find_refusals` decides which of Ctrl-N's names have to give way (contest.stet).
-part clash_search, contest, indexes, meetings, overlap, tariffs
+// There are two searches. `find_all` gives a clash for every name that has one (clash_search.stet),
+// and a *shortlist* chooses its indexes (shortlist.stet). `find_refusals` decides which of Ctrl-N's
+// names have to give way (contest.stet).
+part clash_search, contest, indexes, meetings, overlap, shortlist, tariffs
 
 import time { Date }
 import ./days { Days }

@@ -1,9 +1,11 @@
 // Finds a clash for every mapped name that has one, by the steps that clash.stet describes.
 part of clash
 
-// The clashes so far, and each billing's lines that may still need one. A billing is finished
-// once it has no such lines.
-data Findings { clashes: Map<Text, Clash>, waiting: List<List<Line>>, finished_count: Size = 0 }
+data Findings {
+  clashes: Map<Text, Clash>,
+  waiting: List<List<Line>>,  // each billing's lines whose names may still need a clash
+  finished_count: Size = 0,   // how many billings have no such lines left
+}
 
 spec fn Findings.are_for(self, billings: [Billing]) -> Bool {
   @waiting.size == billings.size
@@ -16,6 +18,13 @@ spec fn Findings.are_for(self, billings: [Billing]) -> Bool {
     }
 }
 
+fn Findings.new(billings: [Billing]) -> Findings {
+  claim result.are_for(billings)
+
+  Findings { clashes: Map(), waiting: billings.map(billing => copy billing.schedule.lines) }
+}
+
+// Two billings that are both finished needn't meet, since they could add no name.
 fn Findings.is_finished(self, at: Size) -> Bool { @waiting[at].is_empty() }
 
 spec fn Findings.follow(self, before: Findings) -> Bool {
@@ -24,18 +33,6 @@ spec fn Findings.follow(self, before: Findings) -> Bool {
     and every at in 0..before.waiting.size {
       if before.is_finished(at) { @is_finished(at) }
     }
-}
-
-// Whether the indexes have all the billings that aren't finished.
-spec fn Findings.are_listed_in(
-  self,
-  indexes: Indexes,
-  billings: [Billing],
-  tariffs: [Size],
-) -> Bool {
-  indexes.are_true_of(billings)
-    and @waiting.size == billings.size
-    and every at in 0..billings.size { @is_finished(at) or indexes.list(billings, tariffs, at) }
 }
 
 // Whether each of our lines has a clash, if they have another rate on this day.
@@ -186,67 +183,23 @@ fn Findings.search_others(edit self, billings: [Billing], index: Index, tariffs:
   }
 }
 
-proof fn none_missed(
-  findings: Findings,
-  billings: [Billing],
-  tariffs: [Size],
-  i: Size,
-  j: Size,
-  a: Charge,
-  b: Charge,
-) {
-  require are_tariffs_of(tariffs, billings), i < billings.size, j < billings.size
-  require billings[i].makes(a), billings[j].makes(b), conflict(a, b)
-  require findings.settle_own(billings[i])
-  require findings.settle_others(billings, tariffs, i), findings.settle_others(billings, tariffs, j)
-  claim findings.clashes.has(a.line.destination)
-
-  if common_days(a, b) is some(dates) {
-    day = dates.start
-    prove billings[j].schedule.opposes(a.line, day)
-    if tariffs[i] == tariffs[j] {
-      prove billings[i].schedule.opposes(a.line, day)
-    } else if extends(a.entry, b.entry) {
-      prove meet_on(billings[i], billings[j], day)
-    } else {
-      prove meet_on(billings[j], billings[i], day)
-    }
-  }
-}
-
 spec fn Findings.settle_all(self, billings: [Billing], tariffs: [Size], at: Size) -> Bool {
   at < billings.size and @settle_own(billings[at]) and @settle_others(billings, tariffs, at)
 }
 
-proof fn stays_settled(
-  before: Findings,
-  after: Findings,
-  billings: [Billing],
-  tariffs: [Size],
-  at: Size,
-) {
-  require after.follow(before), before.settle_all(billings, tariffs, at)
-  claim after.settle_all(billings, tariffs, at)
-}
-
-// Searches one billing. If it's finished, it need only meet those that aren't.
 fn Findings.search(
   edit self,
   billings: [Billing],
   tariffs: [Size],
-  indexes: Indexes,
-  unfinished: Indexes?,
+  shortlist: Shortlist,
   at: Size,
 ) {
   proved require @are_for(billings) and at < billings.size and tariffs.size == billings.size
-  proved require indexes.are_true_of(billings)
-    and every other in 0..billings.size { indexes.list(billings, tariffs, other) }
-  proved require unfinished is not some(fewer) or @are_listed_in(fewer, billings, tariffs)
+  proved require shortlist.is_for(billings, tariffs, self)
   claim @are_for(billings) and @follow(old self) and @settle_all(billings, tariffs, at)
 
   @search_own(billings, at)
-  needed = if @is_finished(at) and unfinished is some(fewer) { fewer } else { indexes }
-  @search_others(billings, needed.outside(tariffs[at]), tariffs, at)
+  @search_others(billings, shortlist.index_for(tariffs[at], @is_finished(at)), tariffs, at)
 }
 
 // Returns the positions of the billings. Each tariff's first goes ahead of the rest, since its
@@ -275,35 +228,73 @@ pub fn find_all(billings: [Billing]) -> Map<Text, Clash> {
   claim every name, found in result { found.is_for(name, billings) }
 
   tariffs = number_tariffs(billings)
-  indexes = Indexes.new(billings, tariffs, _ => true)
-  var findings = Findings {
-    clashes: Map(),
-    waiting: billings.map(billing => copy billing.schedule.lines),
-  }
-
-  // If many billings list one prefix, the unfinished ones are listed again each time many have
-  // gone.
-  is_crowded = indexes.whole.any((_, places) => is_many(places.size, billings.size))
-  var unfinished: Indexes? = none, left_out = 0
   order = search_order(tariffs)
+  var findings = Findings.new(billings), shortlist = Shortlist.new(billings, tariffs)
   for searched, at in order {
     // A billing that has been searched stays settled, whatever is found later.
     invariant every done in order[..searched] { findings.settle_all(billings, tariffs, done) }
+    invariant shortlist.is_for(billings, tariffs, findings)
 
-    if is_crowded and is_many(findings.finished_count - left_out, billings.size) {
-      unfinished = Indexes.new(billings, tariffs, other => not findings.is_finished(other))
-      left_out = findings.finished_count
-    }
-
+    shortlist.catch_up(billings, tariffs, findings)
     spec before = findings
-    findings.search(billings, tariffs, indexes, unfinished, at)
-    prove every done in order[..searched] { findings.settle_all(billings, tariffs, done) } by {
-      stays_settled(before, findings, billings, tariffs, done)
+    findings.search(billings, tariffs, shortlist, at)
+    proof stay_settled(before, findings, billings, tariffs, order[..searched])
+  }
+
+  proof none_missed(findings, billings, tariffs, order)
+  findings.clashes
+}
+
+proof fn stay_settled(
+  before: Findings,
+  after: Findings,
+  billings: [Billing],
+  tariffs: [Size],
+  searched: [Size],
+) {
+  require after.follow(before), every at in searched { before.settle_all(billings, tariffs, at) }
+  claim every at in searched { after.settle_all(billings, tariffs, at) }
+}
+
+proof fn pair_is_found(
+  findings: Findings,
+  billings: [Billing],
+  tariffs: [Size],
+  i: Size,
+  j: Size,
+  a: Charge,
+  b: Charge,
+) {
+  require are_tariffs_of(tariffs, billings), i < billings.size, j < billings.size
+  require billings[i].makes(a), billings[j].makes(b), conflict(a, b)
+  require findings.settle_own(billings[i])
+  require findings.settle_others(billings, tariffs, i), findings.settle_others(billings, tariffs, j)
+  claim findings.clashes.has(a.line.destination)
+
+  if common_days(a, b) is some(dates) {
+    day = dates.start
+    prove billings[j].schedule.opposes(a.line, day)
+    if tariffs[i] == tariffs[j] {
+      prove billings[i].schedule.opposes(a.line, day)
+    } else if extends(a.entry, b.entry) {
+      prove meet_on(billings[i], billings[j], day)
+    } else {
+      prove meet_on(billings[j], billings[i], day)
+    }
+  }
+}
+
+proof fn none_missed(findings: Findings, billings: [Billing], tariffs: [Size], searched: [Size]) {
+  require are_tariffs_of(tariffs, billings), every at in 0..billings.size { searched.has(at) }
+  require every at in searched { findings.settle_all(billings, tariffs, at) }
+  claim every a: Charge, b: Charge {
+    if is_made(a, billings) and is_made(b, billings) and conflict(a, b) {
+      findings.clashes.has(a.line.destination)
     }
   }
 
   prove every at in 0..billings.size { findings.settle_all(billings, tariffs, at) } by {
-    prove order.has(at)
+    prove searched.has(at)
   }
 
   prove every i in 0..billings.size {
@@ -316,9 +307,7 @@ pub fn find_all(billings: [Billing]) -> Map<Text, Clash> {
     }
   } by {
     if billings[i].makes(a) and billings[j].makes(b) and conflict(a, b) {
-      none_missed(findings, billings, tariffs, i, j, a, b)
+      pair_is_found(findings, billings, tariffs, i, j, a, b)
     }
   }
-
-  findings.clashes
 }

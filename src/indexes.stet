@@ -84,11 +84,13 @@ fn leading_places(index: Index, digits: [u8]) -> List<Place> {
   found
 }
 
-// Whether it's worth making another index, to leave out this many of the billings. Thousands may
-// list one prefix, and then just passing over each other takes them seconds.
-fn is_many(count: Int, total: Int) -> Bool { count > total / 8 }
+// Whether a tariff's billings should have an index without each other, which they'd only pass over.
+// That takes another pass through the entries, so it's wasted on a small tariff. The share needn't
+// be exact: at an eighth, a tariff that goes without has under 1 in 64 of the pairs of billings.
+fn is_usual(tariff_size: Int, billing_count: Int) -> Bool { tariff_size > billing_count / 8 }
 
-// If many billings have one tariff, `unusual` has just the others.
+// `whole` has all the billings that are listed. If the largest tariff is a usual one, `unusual` has
+// just those of the other tariffs.
 data Indexes { whole: Index, unusual: Index, usual_tariff: Size? }
 
 spec fn Indexes.are_true_of(self, billings: [Billing]) -> Bool {
@@ -118,7 +120,7 @@ fn Indexes.new(billings: [Billing], tariffs: [Size], is_listed: fn(Size) -> Bool
 
   whole = index_by_prefix(billings, is_listed)
   if counts.keys().max_by(tariff => counts[tariff]) is some(usual)
-      and is_many(counts[usual], counts.values().sum()) {
+      and is_usual(counts[usual], counts.values().sum()) {
     unusual = index_by_prefix(billings, at => is_listed(at) and tariffs[at] != usual)
     Indexes { whole, unusual, usual_tariff: usual }
   } else {
