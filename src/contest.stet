@@ -16,6 +16,8 @@ spec fn are_overlaps_of(overlaps: Overlaps, billings: [Billing], at: Size) -> Bo
   }
 }
 
+// Returns a billing's overlaps with those that are wanted, and last with itself if it could clash
+// there.
 fn find_overlaps(
   billings: [Billing],
   indexes: Indexes,
@@ -124,6 +126,21 @@ fn Contest.rule_out(edit self, billings: [Billing], at: Size, ours: Schedule, ov
   }
 }
 
+// Lets the names that were mapped already rule out new ones, before any has its turn.
+fn Contest.rule_out_by_mapped(edit self, billings: [Billing], tariffs: [Size]) {
+  proved require @is_for(billings) and tariffs.size == billings.size
+  claim @is_for(billings) and identical(@unaccepted, old @unaccepted)
+
+  indexes = Indexes.new(billings, tariffs, at => @is_waiting(at))
+  for at in 0..billings.size {
+    invariant @is_for(billings) and identical(@unaccepted, old @unaccepted)
+
+    if @kept[at].is_empty() { continue }
+    overlaps = find_overlaps(billings, indexes, tariffs, at, other => @is_waiting(other))
+    @rule_out(billings, at, Schedule.new(@kept[at]), overlaps)
+  }
+}
+
 // A name's lines, and the position of the billing that has them.
 data Entrant { at: Size, lines: List<Line> }
 
@@ -131,6 +148,10 @@ spec fn Entrant.is_for(self, name: Str, billings: [Billing]) -> Bool {
   @at < billings.size and every line in @lines {
     line.destination == name and billings[@at].schedule.lines.has(line)
   }
+}
+
+fn Entrant.shares_billing(self, billings: [Billing]) -> Bool {
+  @lines.size < billings[@at].schedule.lines.size
 }
 
 fn entrants_by_name(billings: [Billing]) -> Map<Text, Entrant> {
@@ -146,15 +167,30 @@ fn entrants_by_name(billings: [Billing]) -> Map<Text, Entrant> {
   entrants
 }
 
-// Returns a clash between two of the billing's own lines.
-fn own_clash(billing: Billing) -> Clash? {
-  claim if result is some(found) { billing.makes(found.ours) and billing.makes(found.theirs) }
+// Returns enough overlaps to decide all the names of the entrant's billing. If its only name
+// clashes with itself, its own overlap is enough, which spares it from meeting thousands of others.
+fn Contest.overlaps_for(
+  self,
+  billings: [Billing],
+  indexes: Indexes,
+  tariffs: [Size],
+  entrant: Entrant,
+) -> Overlaps {
+  from billings, indexes
+  proved require entrant.at < billings.size and tariffs.size == billings.size
+  proved require indexes.are_true_of(billings)
+  claim are_overlaps_of(result, billings, entrant.at)
 
-  if not billing.schedule.has_own_rivals() { return none }
-  Overlap.new(own_meetings(billing.entries)).obstacle(billing.schedule, billing.schedule.lines)
+  Billing { entries, schedule } = billings[entrant.at]
+  if not entrant.shares_billing(billings) and schedule.has_own_rivals() {
+    own = Overlap.new(own_meetings(entries))
+    if own.has_clash(schedule, schedule) { return Map.of_pairs([(entrant.at, own)]) }
+  }
+
+  find_overlaps(billings, indexes, tariffs, entrant.at, other => @has_say(other))
 }
 
-// Accepts or refuses a name that hasn't been ruled out.
+// Accepts a name that hasn't been ruled out, unless it clashes with itself or with an accepted one.
 fn Contest.decide(edit self, billings: [Billing], name: Str, entrant: Entrant, overlaps: Overlaps) {
   proved require @is_for(billings) and are_overlaps_of(overlaps, billings, entrant.at)
   proved require entrant.is_for(name, billings) and @unaccepted.has(name) and not @refused.has(name)
@@ -190,14 +226,7 @@ pub fn find_refusals(billings: [Billing], new_names: Set<Text>) -> Map<Text, Cla
 
   tariffs = number_tariffs(billings)
   var contest = Contest.new(billings, new_names)
-  entering = Indexes.new(billings, tariffs, at => contest.is_waiting(at))
-  for at in 0..billings.size {
-    invariant contest.is_for(billings) and identical(contest.unaccepted, new_names)
-
-    if contest.kept[at].is_empty() { continue }
-    overlaps = find_overlaps(billings, entering, tariffs, at, other => contest.is_waiting(other))
-    contest.rule_out(billings, at, Schedule.new(contest.kept[at]), overlaps)
-  }
+  contest.rule_out_by_mapped(billings, tariffs)
 
   // Thousands of names may share a group, whose overlaps are then worked out once.
   var shared = Map<Size, Overlaps>()
@@ -214,21 +243,10 @@ pub fn find_refusals(billings: [Billing], new_names: Set<Text>) -> Map<Text, Cla
 
     if contest.refused.has(name) { continue }
     entrant = entrants.get(name) else panic("each new name has a billing")
-    at = entrant.at
-
-    // A name that has a group to itself may be refused without meeting any other.
-    is_alone = billings[at].schedule.lines.all(line => line.destination == name)
-    if is_alone and own_clash(billings[at]) is some(found) {
-      contest.refused[name] = found
-      continue
-    }
-
-    if not shared.has(at) {
-      shared[at] = find_overlaps(billings, indexes, tariffs, at, other => contest.has_say(other))
-    }
-
-    contest.decide(billings, name, entrant, shared[at])
-    if is_alone { shared.swap_remove(at) }
+    overlaps =
+      shared.swap_remove(entrant.at) else contest.overlaps_for(billings, indexes, tariffs, entrant)
+    contest.decide(billings, name, entrant, overlaps)
+    if entrant.shares_billing(billings) { shared[entrant.at] = overlaps }
   }
 
   contest.refused
