@@ -8,8 +8,11 @@ import ./search { Search }
 import ./table_file { Saved }
 import ./worksheet { Change, Effect, Worksheet }
 
-// How the last change ended.
+// How a change ended.
 pub type Outcome = saved(Effect) | refused(Clash) | not_saved(reason: Text)
+
+// What the analyst is told of a change: how it ended, and what it found that other runs had done.
+pub data Report { outcome: Outcome, news: News }
 
 // This is copied for every key, so its large parts are Frozen.
 pub type App {
@@ -18,8 +21,7 @@ pub type App {
   pub readonly rate_width: Size,    // that of the longest rate, as it's shown
   pub readonly selected_line: Size = 0,
   pub readonly search: Search,
-  pub readonly outcome: Outcome? = none,  // shown until the analyst types or moves
-  pub readonly news: News = News {},      // what that change found, which is shown with its outcome
+  pub readonly report: Report? = none,  // the last change's, until the analyst types or moves
 }
   // The search offers only groups that exist.
   claim every name in @search.names { @sheet.inputs.groups.has(name) }
@@ -76,14 +78,14 @@ pub fn App.mapped_count(self) -> Size { @first_lines.value.count(row => @is_mapp
 
 pub fn App.set_typed(edit self, typed: Str) {
   @search.set_typed(typed)
-  @outcome = none
+  @report = none
 }
 
-pub fn App.dismiss_outcome(edit self) { @outcome = none }
+pub fn App.dismiss_report(edit self) { @report = none }
 
 pub fn App.select_match(edit self, row: Size) {
   @search.select(row)
-  @outcome = none
+  @report = none
 }
 
 // What was typed for one name isn't carried over to another.
@@ -116,13 +118,13 @@ pub fn App.accept(edit self, table_path: Path) {
 
   claim if (old self).search.choice() is not none {
     App.save_change.calls.size == 1
-      and (@outcome is some(:saved(_))) == (table_file.change returned _)
+      and (@report?.outcome is some(:saved(_))) == (table_file.change returned _)
   } else {
     identical(self, old self) and App.save_change never called
   }
 
   // Once it's saved, the selected name is shown as mapped to that group.
-  claim if (old self).search.choice() is some(group) and @outcome is some(:saved(_)) {
+  claim if (old self).search.choice() is some(group) and @report?.outcome is some(:saved(_)) {
     @sheet.status(@line().destination) is :mapped(shown, _) and shown == group
   }
 
@@ -147,13 +149,13 @@ pub fn App.map_same_names(edit self, table_path: Path) {
   claim before App.save_change(_, path, change) { path == table_path and change == :map_same_names }
 
   // The tally that's shown is that of the table that was saved.
-  claim (@outcome is some(:saved(_))) == (table_file.change returned _)
+  claim (@report?.outcome is some(:saved(_))) == (table_file.change returned _)
   claim every table_file.change(_, saved, _) returned made {
-    identical(@sheet.value, saved) and @outcome == :saved(made.effect)
+    identical(@sheet.value, saved) and @report?.outcome == :saved(made.effect)
   }
 
   @save_change(table_path, :map_same_names)
-  if @outcome is some(:saved(_)) { @selected_line = @starting_line() }
+  if @report?.outcome is some(:saved(_)) { @selected_line = @starting_line() }
 }
 
 fn App.save_change(edit self, table_path: Path, change: Change) {
@@ -164,22 +166,22 @@ fn App.save_change(edit self, table_path: Path, change: Change) {
   }
 
   // A change is shown as made exactly when it was saved, and the picker then has the saved table.
-  claim (@outcome is some(:saved(_))) == (table_file.change returned _)
+  claim (@report?.outcome is some(:saved(_))) == (table_file.change returned _)
   claim every table_file.change(_, saved, _) returned made {
-    identical(@sheet.value, saved) and @outcome == :saved(made.effect)
+    identical(@sheet.value, saved) and @report?.outcome == :saved(made.effect)
   }
 
-  claim if @outcome is some(:saved(_))
+  claim if @report?.outcome is some(:saved(_))
       and change is :map(name, group)
       and @sheet.inputs.groups.has(group) {
     @sheet.status(name) is :mapped(shown, _) and shown == group
   }
 
   // It's shown as refused exactly when it was, with the clash that was found.
-  claim (@outcome is some(:refused(_))) == (table_file.change failed Clash(_))
+  claim (@report?.outcome is some(:refused(_))) == (table_file.change failed Clash(_))
   claim every table_file.change(_, left, _) failed problem {
     identical(@sheet.value, left)
-      and if problem is Clash(found) { @outcome == :refused(found) } else { true }
+      and if problem is Clash(refusal) { @report?.outcome == :refused(refusal) } else { true }
   }
 
   // No mapping of the invoice's names changes on the screen without a word, unless it's the one
@@ -187,44 +189,37 @@ fn App.save_change(edit self, table_path: Path, change: Change) {
   claim every line in @lines() {
     earlier = (old @sheet).table.mappings.get(line.destination)
     if earlier is not none and @sheet.table.mappings.get(line.destination) != earlier {
-      @news.losses is not none
+      (@report is some(report) and report.news.losses is not none)
         or (change is :map(name, _) | :unmap(name) and name == line.destination)
     }
   }
 
   // A group that's replaced is one that the screen showed, or else it's named.
   claim every table_file.change(_, _, _) returned made {
-    if change is :map(name, group) and made.found.mappings.get(name) is some(earlier) {
+    if change is :map(name, group) and made.prior_table.mappings.get(name) is some(earlier) {
       earlier == group
         or (old @sheet).table.mappings.get(name) == earlier
-        or @news.replaced == earlier
+        or (@report is some(report) and report.news.replaced == earlier)
     }
   }
 
-  had = @sheet.table
   var sheet = copy @sheet.value
-  @outcome = {
-    Saved { effect, found } = table_file.change(table_path, edit sheet, change)
-    @news = News {
-      replaced: if change is :map(name, group) {
-        news.find_replaced(name, group, had, found)
-      } else {
-        none
-      },
-      losses: news.find_losses(@lines(), had, found),
-    }
-
+  (outcome, latest) = {
+    Saved { effect, prior_table } = table_file.change(table_path, edit sheet, change)
     @search.set_typed("")
-    :saved(effect)
+    (Outcome.saved(effect), prior_table)
   } catch e {
-    @news = News { losses: news.find_losses(@lines(), had, sheet.table) }
-    match e {
-      Clash(found) => :refused(found)
+    // Even after a failure, the sheet may have caught up with another run's mappings.
+    failure: Outcome = match e {
+      Clash(refusal) => :refused(refusal)
       io.Error(problem) => :not_saved("{problem}")
       json.Error(problem) => :not_saved("the file is no longer a mapping table: {problem}")
     }
+
+    (failure, sheet.table)
   }
 
-  // Even after a failure, the sheet may have gained another run's mappings.
+  made = if outcome is :saved(_) { some(change) } else { none }
+  @report = Report { outcome, news: news.find(@lines(), @sheet.table, latest, made) }
   @sheet = Frozen.of(sheet)
 }

@@ -21,7 +21,7 @@ fn Layout.room(self, columns: Size, rows: Size) -> Int {
   rows - message_area_rows(@paragraphs, columns) - if @has_key_help { key_help_rows } else { 0 }
 }
 
-// Where there's no room for everything, a gap's sentence waits until the outcome has been read.
+// Where there's no room for everything, a gap's sentence waits until the report has been read.
 // Next the message runs on as one paragraph, and then the key help goes.
 fn Layout.new(app: App, columns: Size, rows: Size) -> Layout {
   upper = invoice_panel_rows(app, columns)
@@ -30,7 +30,7 @@ fn Layout.new(app: App, columns: Size, rows: Size) -> Layout {
   var layout = Layout { paragraphs: message(app).map(run => [run]) }
   if gap_message(app) is some(gap) {
     layout.paragraphs.push([gap])
-    if app.outcome is not none and layout.room(columns, rows) < needed {
+    if app.report is not none and layout.room(columns, rows) < needed {
       _ = layout.paragraphs.pop()
       layout.is_gap_waiting = true
     }

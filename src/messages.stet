@@ -1,10 +1,10 @@
 // The wording of the message below the panels.
 part of view
 
-// Returns the last change's outcome, or else a word on the selected name. Each run is a paragraph.
+// Returns the last change's report, or else a word on the selected name. Each run is a paragraph.
 fn message(app: App) -> List<Run> {
-  outcome = app.outcome else return [status_message(app)]
-  outcome_message(app, outcome) + news_message(app.news)
+  report = app.report else return [status_message(app)]
+  outcome_message(app, report.outcome) + news_message(report.news)
 }
 
 fn outcome_message(app: App, outcome: Outcome) -> List<Run> {
@@ -24,10 +24,10 @@ fn tally_message(tally: Tally) -> List<Run> {
   [count, styled(bad, "\"{clash.ours.line.destination}\" is refused. {clash.explanation()}")]
 }
 
-fn news_message(found: News) -> List<Run> {
+fn news_message(news: News) -> List<Run> {
   var sentences = List<Text>()
-  if found.replaced is some(group) { sentences.push("It replaces \"{group}\", saved elsewhere.") }
-  if found.losses is some(Losses { count, first }) {
+  if news.replaced is some(group) { sentences.push("It replaces \"{group}\", saved elsewhere.") }
+  if news.losses is some(Losses { count, first }) {
     sentences.push("Mappings changed or removed elsewhere: {count}, starting with \"{first}\".")
   }
 

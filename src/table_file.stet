@@ -46,7 +46,7 @@ fn catch_up(edit sheet: Worksheet, saved: [u8]?) {
 }
 
 // What a change did, and the table that it was made to.
-pub data Saved { effect: Effect, found: Table }
+pub data Saved { effect: Effect, prior_table: Table }
 
 // Makes a change and saves it. The sheet gets it only once it's saved.
 //
@@ -62,7 +62,7 @@ pub fn change(path: Path, edit sheet: Worksheet, wanted: Change) -> Saved {
   claim if succeeds {
     (last catch_up(latest, _) returned _
         and sheet.is_result_of(latest, wanted, result.effect)
-        and identical(result.found, latest.table))
+        and identical(result.prior_table, latest.table))
       and (last mapping_table.encode(written) returned _ and identical(written, sheet.table))
   }
 
@@ -99,7 +99,7 @@ pub fn change(path: Path, edit sheet: Worksheet, wanted: Change) -> Saved {
     mapping_table.encode(changed.table).into_bytes()
   })
 
-  found = copy sheet.table
+  prior_table = copy sheet.table
   sheet = changed
-  Saved { effect: effect else panic("the change was made before it was written"), found }
+  Saved { effect: effect else panic("the change was made before it was written"), prior_table }
 }

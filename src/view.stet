@@ -33,7 +33,7 @@ pub fn show(edit app: App, table_path: Path) {
 fn show_laid_out(edit app: App, table_path: Path, layout: Layout) {
   if layout.is_gap_waiting {
     ui.intercept_keys(_ => {
-      app.dismiss_outcome()
+      app.dismiss_report()
       false
     })
   }
