@@ -96,7 +96,7 @@ pub fn App.select_line(edit self, row: Size) {
 
 // Goes to another name's first line, round the end of the invoice if need be. It stays where it is
 // if no other name is unmapped or has a gap.
-pub fn App.step_to_unmapped(edit self, direction: Direction) {
+pub fn App.step_to_unmapped_or_gap(edit self, direction: Direction) {
   current = @first_lines.value.find_where(row => @lines()[row].destination == @line().destination)
     else panic("every name has a first line")
   count = @name_count()

@@ -52,7 +52,11 @@ fn search_panel(edit app: App, table_path: Path) {
     is_entered = ui.text_input("search", edit typed, placeholder: "type part of its name")
     if typed != app.search.typed { app.set_typed(typed) }
     if is_entered {
-      if app.search.is_active() { app.accept(table_path) } else { app.step_to_unmapped(:forward) }
+      if app.search.is_active() {
+        app.accept(table_path)
+      } else {
+        app.step_to_unmapped_or_gap(:forward)
+      }
     }
 
     if app.search.is_active() { match_list(edit app) }

@@ -135,7 +135,7 @@ fn Desk.names(self) -> List<Name> { Set.of(@lines.map(line => line.name)).keys()
 fn Desk.starting_row(self) -> Size { @lines.find_where(line => not @is_done(line.name)) else 0 }
 
 // Looks from a row's name round the others, by steps of 1 or -1.
-fn Desk.next_unmapped(self, row: Size, step: Int) -> Size {
+fn Desk.next_unmapped_or_gap(self, row: Size, step: Int) -> Size {
   var names = @names()
   if step < 0 { names.reverse() }
   at = names.find(@lines[row].name) else panic("it's on the invoice")
@@ -259,8 +259,8 @@ fn Analyst.check_screen(self) {
   }
 }
 
-fn Analyst.go_to_unmapped(edit self, keys: Str, step: Int) {
-  expected = @desk.next_unmapped(@screen.selected_row, step)
+fn Analyst.go_to_unmapped_or_gap(edit self, keys: Str, step: Int) {
+  expected = @desk.next_unmapped_or_gap(@screen.selected_row, step)
   @press(keys)
   expect @screen.selected_row == expected
 }
@@ -284,7 +284,7 @@ fn Analyst.check_news(self, news: Str) {
 
 // The name and the group are those that are highlighted as the key is pressed.
 fn Analyst.enter(edit self, edit file: Mappings?) {
-  if not @screen.is_searching { return @go_to_unmapped("\r", 1) }
+  if not @screen.is_searching { return @go_to_unmapped_or_gap("\r", 1) }
   (name, chosen) = (@line().name, @screen.selected_group)
   @press("\r")
   expect @line().name == name
@@ -398,8 +398,8 @@ fn Analyst.act(edit self, action: Action, edit file: Mappings?) {
     :map_same_names => @map_same_names(edit file)
     :enter => @enter(edit file)
     :unmap => @unmap(edit file)
-    :next => @go_to_unmapped("\t", 1)
-    :previous => @go_to_unmapped("\x1b[Z", -1)
+    :next => @go_to_unmapped_or_gap("\t", 1)
+    :previous => @go_to_unmapped_or_gap("\x1b[Z", -1)
     :press(key) => @press(key.bytes)
     :restart(invoice) => self = Analyst.new(@desk.groups, invoice, file else Map())
     :delete_table => {

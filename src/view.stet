@@ -42,8 +42,8 @@ fn show_laid_out(edit app: App, table_path: Path, layout: Layout) {
   group_panels(edit app, table_path)
   message_area(layout.paragraphs)
 
-  if ui.is_pressed(:tab, help: "next unmapped") { app.step_to_unmapped(:forward) }
-  if ui.is_pressed(:tab, mods: :shift) { app.step_to_unmapped(:backward) }
+  if ui.is_pressed(:tab, help: "next unmapped") { app.step_to_unmapped_or_gap(:forward) }
+  if ui.is_pressed(:tab, mods: :shift) { app.step_to_unmapped_or_gap(:backward) }
   if ui.is_pressed(:char('x'), mods: :ctrl, help: "unmap") { app.unmap(table_path) }
   if ui.is_pressed(:char('n'), mods: :ctrl, help: "same names") { app.map_same_names(table_path) }
   if ui.is_pressed(:char('q'), mods: :ctrl, help: "quit") { ui.quit() }
