@@ -1,4 +1,4 @@
-import ./invoice { Name }
+import ./names { Name }
 import ./prefix { Prefix }
 import ./samples { january }
 

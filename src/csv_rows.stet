@@ -7,7 +7,8 @@ import ./period { Period }
 // Why a file can't be used, and where.
 pub data BadFile { message: Text }
 
-const dropped = ascii_set(" \t")
+// The only spaces that the csv library's `trim_cells` drops from the ends of a cell.
+const library_spaces = ascii_set(" \t")
 
 fn column_name(heading: Str) -> Text { unicode.trim(heading).lower_ascii() }
 
@@ -26,10 +27,10 @@ fn number_other_columns(text: Str, wanted: [Text]) -> Text {
   }
 }
 
-// Reads the current row as if no cell had a space of any kind at its ends. The library drops only
-// spaces and tabs, so a row that has others is written out without them, and read again.
+// Reads the current row as if no cell had a space of any kind at its ends. A row that has spaces
+// which the library would keep is written out without them, and read again.
 fn decode_trimmed<Row: csv.Csv + Owned>(reader: csv.Reader, options: csv.RecordOptions) -> Row {
-  if reader.row.all(cell => unicode.trim(cell).size == cell.trim_chars(dropped).size) {
+  if reader.row.all(cell => unicode.trim(cell).size == cell.trim_chars(library_spaces).size) {
     return reader.decode<Row>(options)
   }
 

@@ -2,7 +2,7 @@
 import csv
 import time { Date }
 import ./csv_rows { BadFile }
-import ./invoice { Name }
+import ./names { Name }
 import ./period { Period }
 import ./prefix { Prefix }
 

@@ -2,12 +2,11 @@
 import csv
 import time { Date }
 import ./csv_rows { BadFile }
+import ./names { Name }
 import ./period { Period }
 
 // A rate with more places than this is refused. Rounding it could make two rates look the same.
 pub type Rate = Decimal(10)
-
-pub type Name = Text where not it.is_empty()
 
 // An undated line's rate counts on every day.
 pub data Line { destination: Name, rate: Rate, dates: Period? = none }

@@ -2,7 +2,7 @@
 import text_search
 import unicode
 import extra/fuzzy
-import ./same_name { Words, words_of }
+import ./same_name { Words, is_same, words_of }
 
 pub type Search {
   pub readonly names: Frozen<List<Text>>,
@@ -29,9 +29,11 @@ fn find_letters(names: [Text], typed: Str) -> List<Size> {
   fuzzy.query(unicode.lower(typed)).best_match_indexes(names, names.size)
 }
 
-// Returns the names that have what's typed as parts, first as it's written and then as it's folded.
-// Each way finds some that the other misses: only one takes й for и, and only the other ß for ss.
+// Returns the names that have what's typed as parts. Those that are all of it, once both are
+// folded, come first. Apart from that, the matches as it's written come before those as it's
+// folded.
 fn Search.find_parts(self, typed: Str) -> List<Size> {
+  // Each way finds some that the other misses: only one takes й for и, and only the other ß for ss.
   var found = Set.of(find_letters(@names.value, typed))
   folded = text_search.fold(unicode.trim(typed))
 
@@ -47,10 +49,10 @@ fn Search.find_parts(self, typed: Str) -> List<Size> {
 // Returns the names that are the same as this one by Ctrl-N's rule, with its exact spelling first.
 fn Search.find_same(self, name: Str) -> List<Size> {
   claim every group in @names.value {
-    if words_of(group) == words_of(name) {
+    if is_same(group, name) {
       result.first() is some(first)
         and first < @names.size
-        and words_of(@names.value[first]) == words_of(name)
+        and is_same(@names.value[first], name)
         and (group != name or @names.value[first] == name)
     }
   }
@@ -71,10 +73,8 @@ pub fn Search.set_typed(edit self, typed: Str) {
   // there is one. So it's the group that Ctrl-N would take.
   claim every group in @names.value {
     name = unicode.trim(typed)
-    if not typed.is_empty() and words_of(group) == words_of(name) {
-      @choice() is some(chosen)
-        and words_of(chosen) == words_of(name)
-        and (group != name or chosen == name)
+    if not typed.is_empty() and is_same(group, name) {
+      @choice() is some(chosen) and is_same(chosen, name) and (group != name or chosen == name)
     }
   }
 
