@@ -1,4 +1,4 @@
-// A small invoice and its groups, which several modules' tests share.
+// Small invoices and their groups, which several modules' tests share.
 import time { Date }
 import ./groups
 import ./invoice
@@ -22,6 +22,11 @@ pub const groups_csv = """
   France Fixed,332,2026-06-01,2027-06-01
   """
 
+// Mappings of that invoice's names. The first two clash.
+pub const uk: (Text, Text) = ("UK Mob", "United Kingdom Mobile")
+pub const o2: (Text, Text) = ("UK Mob O2", "United Kingdom O2")
+pub const france: (Text, Text) = ("FR Fix", "France Fixed")
+
 pub const dated_header = "destination,rate,start,end\n"
 
 // Lima has no prefix from 20 until 25 January.
@@ -32,6 +37,14 @@ pub const changing_groups_csv = """
   Lima,511,2026-01-01,2027-01-10
   Lima,5112,2027-01-10,2027-01-20
   Lima,519,2027-01-25,2028-01-01
+  """
+
+// No two of these overlap.
+const greek_groups_csv = """
+  group,prefix,start,end
+  Alpha,33,2026-01-01,2028-01-01
+  Beta,44,2026-01-01,2028-01-01
+  Gamma,55,2026-01-01,2028-01-01
   """
 
 // From one day of January 2027 until another.
@@ -51,4 +64,21 @@ pub fn sheet_for(
 ) -> Worksheet {
   inputs = Inputs { lines: invoice.parse(invoice_text), groups: groups.parse(groups_text) }
   Worksheet.new(Frozen.of(inputs), table_of(mappings))
+}
+
+// The rows have a name, a rate, a start and an end.
+pub fn dated_sheet(
+  rows: [Str],
+  mappings: [(Text, Text)] = [],
+  groups_text: Str = changing_groups_csv,
+) -> Worksheet {
+  sheet_for(dated_header + rows.join("\n"), mappings, groups_text)
+}
+
+// The names A, B and C, each at its own rate.
+pub fn lettered_sheet(
+  mappings: [(Text, Text)] = [],
+  groups_text: Str = greek_groups_csv,
+) -> Worksheet {
+  sheet_for("destination,rate\nA,0.01\nB,0.02\nC,0.03\n", mappings, groups_text)
 }

@@ -1,13 +1,9 @@
 import json
 import system { FakeDisk }
 import tasks
-import ./samples { changing_groups_csv, invoice_csv, sheet_for, table_of }
+import ./samples { changing_groups_csv, france, invoice_csv, o2, sheet_for, table_of, uk }
 
 with Fs, Disk, FileInfo, FileControl = FakeDisk.new()
-
-const uk: (Text, Text) = ("UK Mob", "United Kingdom Mobile")
-const o2: (Text, Text) = ("UK Mob O2", "United Kingdom O2")
-const france: (Text, Text) = ("FR Fix", "France Fixed")
 
 fn save(edit sheet: Worksheet, mapping: (Text, Text)) {
   _ = change("table.json", edit sheet, :map(mapping.0, mapping.1))

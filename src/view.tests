@@ -3,7 +3,10 @@ import io
 import system { FakeDisk }
 import ./invoice { Rate }
 import ./mapping_table
-import ./samples { changing_groups_csv, dated_header, invoice_csv, sheet_for, table_of }
+import ./samples {
+  changing_groups_csv, dated_header, dated_sheet, france, invoice_csv, lettered_sheet, o2,
+  sheet_for, table_of, uk,
+}
 import ./table_file
 import ./worksheet { Worksheet }
 
@@ -17,22 +20,10 @@ const ctrl_n = "\x0e"
 const shift_tab = "\x1b[Z"
 const page_down = "\x1b[6~"
 
-const uk: (Text, Text) = ("UK Mob", "United Kingdom Mobile")
-const o2: (Text, Text) = ("UK Mob O2", "United Kingdom O2")
-const france: (Text, Text) = ("FR Fix", "France Fixed")
-
 type Picker { app: App, session: ui.Session, table_path: Path = "table.json" }
 
-fn Picker.new(saved: [(Text, Text)] = [], size: (Int, Int) = (80, 24)) -> Picker {
-  Picker { app: App.new(sheet_for(invoice_csv, saved)), session: ui.Session.new(size) }
-}
-
-fn Picker.of(take sheet: Worksheet) -> Picker {
-  Picker { app: App.new(sheet), session: ui.Session.new((80, 24)) }
-}
-
-fn Picker.dated(rows: [Str], saved: [(Text, Text)] = []) -> Picker {
-  Picker.of(sheet_for(dated_header + rows.join("\n"), saved, changing_groups_csv))
+fn Picker.new(take sheet: Worksheet, size: (Int, Int) = (80, 24)) -> Picker {
+  Picker { app: App.new(sheet), session: ui.Session.new(size) }
 }
 
 fn Picker.draw(edit self, keys: Str) -> Text {
@@ -54,7 +45,7 @@ fn Picker.go(edit self, keys: Str) -> Text {
 }
 
 test "it starts at the first unmapped name, and Tab skips the mapped ones" {
-  var picker = Picker.new([uk])
+  var picker = Picker.new(sheet_for(invoice_csv, [uk]))
   expect picker.press("").contains("1 of 3 mapped")
   expect picker.go("") == "UK Mob O2"
   expect picker.go("\t") == "FR Fix"
@@ -69,19 +60,19 @@ fn Picker.row(edit self, keys: Str) -> Size {
 }
 
 test "the heading counts names, and Tab takes them in the order of their first lines" {
-  var picker = Picker.of(sheet_for("destination,rate\nA,1\nB,1\nA,2\nC,1\nB,2\n"))
+  var picker = Picker.new(sheet_for("destination,rate\nA,1\nB,1\nA,2\nC,1\nB,2\n"))
   expect picker.press("").contains("0 of 3 mapped")
   expect picker.row(down + down) == 2 and picker.row(each("\t", "\r")) == 1
   expect picker.row(down + down + down) == 4 and picker.row(shift_tab) == 0
 }
 
 test "Tab stays on a name's later line if no other name is unmapped" {
-  var picker = Picker.of(sheet_for("destination,rate\nA,1\nA,2\nFR Fix,1\n", [france]))
+  var picker = Picker.new(sheet_for("destination,rate\nA,1\nA,2\nFR Fix,1\n", [france]))
   expect picker.row(down + each("\t", "\r", shift_tab)) == 1
 }
 
 test "a mapped name shows its rate beside its group's prefixes and periods" {
-  var picker = Picker.new([france])
+  var picker = Picker.new(sheet_for(invoice_csv, [france]))
   screen = picker.press(down + down)
   expect screen.contains("Mapped: France Fixed")
   expect screen.contains("331 2026-01-01 2028-01-01 0.004")
@@ -89,8 +80,8 @@ test "a mapped name shows its rate beside its group's prefixes and periods" {
 }
 
 test "the invoice has columns for dates only if a line is dated" {
-  var dated = Picker.dated(["A,1,,", "B,2,2027-01-01,9999-12-31"])
-  var undated = Picker.dated(["A,1,,"])
+  var dated = Picker.new(dated_sheet(["A,1,,", "B,2,2027-01-01,9999-12-31"]))
+  var undated = Picker.new(dated_sheet(["A,1,,"]))
   screen = dated.press("")
   expect screen.contains("Destination Rate Start End excl. Group")
   expect screen.contains("A 1 (unmapped)")
@@ -99,7 +90,7 @@ test "the invoice has columns for dates only if a line is dated" {
 }
 
 test "a prefix that shares no day with the selected line isn't billed" {
-  var picker = Picker.dated(["Peru,0.0085,2027-01-10,2027-01-25"])
+  var picker = Picker.new(dated_sheet(["Peru,0.0085,2027-01-10,2027-01-25"]))
   screen = picker.press(each("lima", "lima\r"))
   expect screen.contains("511 2026-01-01 2027-01-10 not billed")
   expect screen.contains("5112 2027-01-10 2027-01-20 0.0085")
@@ -107,13 +98,13 @@ test "a prefix that shares no day with the selected line isn't billed" {
 }
 
 test "Page Down scrolls the prefixes, and stays on the name" {
-  var picker = Picker.new([france], size: (80, 12))
+  var picker = Picker.new(sheet_for(invoice_csv, [france]), size: (80, 12))
   expect not picker.press(down + down).contains("332 ")
   expect picker.press(page_down).contains("332 ")
 }
 
 test "saved mappings that this invoice can't use count as unmapped, and say why" {
-  var picker = Picker.new([uk, o2, ("FR Fix", "Gone")])
+  var picker = Picker.new(sheet_for(invoice_csv, [uk, o2, ("FR Fix", "Gone")]))
   screen = picker.press("")
   expect screen.contains("0 of 3 mapped") and screen.contains("(refused) United Kingdom O2")
   expect screen.contains("Prefixes 447 and 4478 overlap from 2027-01-15 until 2027-02-01")
@@ -121,26 +112,26 @@ test "saved mappings that this invoice can't use count as unmapped, and say why"
 }
 
 test "typing previews the best match, and Down moves through the matches" {
-  var picker = Picker.new()
+  var picker = Picker.new(sheet_for(invoice_csv))
   expect picker.press("o2").contains("4478 2027-01-15 2027-03-01 0.012")
   expect picker.press(down).contains("Preview: United Kingdom O2 from February")
   expect picker.go(down + down) == "UK Mob"
 }
 
 test "Down stays on the name when nothing matches" {
-  var picker = Picker.new()
+  var picker = Picker.new(sheet_for(invoice_csv))
   expect picker.press("zz").contains("No group matches.")
   expect picker.go(down) == "UK Mob"
 }
 
 test "Escape clears the search, and so does moving to another name" {
-  var picker = Picker.new()
+  var picker = Picker.new(sheet_for(invoice_csv))
   expect picker.press("o2").contains("Preview")
   expect not picker.press(each(escape, "\t")).contains("Preview")
 }
 
 test "Enter saves a mapping and shows it, and another Enter goes on to the next name" {
-  var picker = Picker.new([france])
+  var picker = Picker.new(sheet_for(invoice_csv, [france]))
   screen = picker.press("uk mob\r")
   expect screen.contains("Saved.") and screen.contains("2 of 3 mapped")
   expect screen.contains("Mapped: United Kingdom Mobile")
@@ -150,7 +141,7 @@ test "Enter saves a mapping and shows it, and another Enter goes on to the next 
 }
 
 test "a refusal names both prefixes and the shared dates, and another match can be tried" {
-  var picker = Picker.new([uk, france])
+  var picker = Picker.new(sheet_for(invoice_csv, [uk, france]))
   expect picker.press("o2\r").contains(
     "Refused. Prefixes 4478 and 447 overlap from 2027-01-15 until 2027-02-01 (not included)."
       + ` 4478 is 0.025 under "UK Mob O2", but 447 is 0.012 under "UK Mob".`
@@ -164,7 +155,8 @@ const late_mobile = "UK Mob,0.011,2027-01-15,2027-02-01"
 const mobile: (Text, Text) = ("UK Mob", "Mobile")
 
 test "a name whose rate changes is mapped once, and each line shows its own rate" {
-  var picker = Picker.dated([early_mobile, late_mobile, "Peru,0.0085,2027-01-01,2027-01-20"])
+  var picker =
+    Picker.new(dated_sheet([early_mobile, late_mobile, "Peru,0.0085,2027-01-01,2027-01-20"]))
   expect picker.press("").contains("Invoice: 0 of 2 mapped")
   expect picker.go("\t") == "Peru" and picker.row(shift_tab) == 0
   screen = picker.press("mobile\r")
@@ -175,25 +167,29 @@ test "a name whose rate changes is mapped once, and each line shows its own rate
 
 test "a refusal has just the days that are common to both lines and both periods" {
   early_o2 = "UK O2,0.011,2027-01-15,2027-01-20"
-  var picker = Picker.dated(
-    [early_mobile, late_mobile, early_o2, "UK O2,0.0145,2027-01-20,2027-03-01"],
-    [mobile],
+  var picker = Picker.new(
+    dated_sheet(
+      [early_mobile, late_mobile, early_o2, "UK O2,0.0145,2027-01-20,2027-03-01"],
+      [mobile],
+    )
   )
   expect picker.press("o2\r").contains(
     "Refused. Prefixes 447802 and 447 overlap from 2027-01-20 until 2027-02-01 (not included)."
       + ` 447802 is 0.0145 under "UK O2", but 447 is 0.011 under "UK Mob".`
   )
 
-  picker = Picker.dated(
-    [early_mobile, late_mobile, early_o2, "UK O2,0.0145,2027-02-01,2027-03-01"],
-    [mobile],
+  picker = Picker.new(
+    dated_sheet(
+      [early_mobile, late_mobile, early_o2, "UK O2,0.0145,2027-02-01,2027-03-01"],
+      [mobile],
+    )
   )
   screen = picker.press("o2\r")
   expect screen.contains("Saved. Every name is mapped.") and not screen.contains("gap")
 }
 
 test "a name clashes with itself if two of its rates share a day" {
-  var picker = Picker.dated(["UK Mob,0.012,2027-01-01,2027-01-16", late_mobile])
+  var picker = Picker.new(dated_sheet(["UK Mob,0.012,2027-01-01,2027-01-16", late_mobile]))
   expect picker.press("mobile\r").contains(
     "Refused. Prefixes 447 and 447 overlap from 2027-01-15 until 2027-01-16 (not included)."
       + ` 447 is 0.012 under "UK Mob", but 447 is 0.011 under "UK Mob".`
@@ -201,7 +197,8 @@ test "a name clashes with itself if two of its rates share a day" {
 }
 
 test "an undated line's rate counts on every day" {
-  var picker = Picker.dated(["UK Mob,0.012,,", "UK O2,0.0145,2027-01-01,2027-02-01"], [mobile])
+  var picker =
+    Picker.new(dated_sheet(["UK Mob,0.012,,", "UK O2,0.0145,2027-01-01,2027-02-01"], [mobile]))
   expect picker.press("o2\r")
     .contains("Refused. Prefixes 447802 and 447 overlap from 2027-01-15 until 2027-02-01")
 }
@@ -209,14 +206,14 @@ test "an undated line's rate counts on every day" {
 test "saved mappings are judged by this invoice's dates" {
   saved = [mobile, ("UK O2", "O2")]
   month = "UK Mob,0.012,2027-01-01,2027-02-01"
-  var picker = Picker.dated([month, "UK O2,0.0145,2027-02-01,2027-03-01"], saved)
+  var picker = Picker.new(dated_sheet([month, "UK O2,0.0145,2027-02-01,2027-03-01"], saved))
   expect picker.press("").contains("Invoice: 2 of 2 mapped ─")
 
   (invoice_text, end) = each(
     ("{dated_header}{month}\nUK O2,0.0145,2027-01-01,2027-03-01", "2027-02-01"),
     ("destination,rate\nUK Mob,0.012\nUK O2,0.0145", "2028-01-01"),
   )
-  picker = Picker.of(sheet_for(invoice_text, saved, changing_groups_csv))
+  picker = Picker.new(sheet_for(invoice_text, saved, changing_groups_csv))
   for screen in [picker.press(""), picker.press(down)] {
     expect screen.contains("Invoice: 0 of 2 mapped ─") and not screen.contains("gap")
     expect screen.contains("(refused) Mobile") and screen.contains("(refused) O2")
@@ -227,19 +224,15 @@ test "saved mappings are judged by this invoice's dates" {
 const peru_gap =
   `"Peru" is billed from 2027-01-20 until 2027-01-25 (not included), when "Lima" has no prefix.`
 
-fn picker_with_peru(saved: [(Text, Text)]) -> Picker {
-  Picker.dated(
-    [
-      "UK Mob,0.012,2027-01-01,2027-02-01",
-      "Peru,0.0085,2027-01-01,2027-01-22",
-      "Peru,0.009,2027-01-22,2027-02-01",
-    ],
-    saved,
-  )
-}
+const peru_rows: List<Str> = [
+  "UK Mob,0.012,2027-01-01,2027-02-01",
+  "Peru,0.0085,2027-01-01,2027-01-22",
+  "Peru,0.009,2027-01-22,2027-02-01",
+]
 
 test "a group that isn't in force avoids a clash, and is saved with a gap" {
-  var picker = Picker.dated(["UK Mob,0.012,,", "UK O2,0.0145,2027-01-01,2027-01-15"], [mobile])
+  var picker =
+    Picker.new(dated_sheet(["UK Mob,0.012,,", "UK O2,0.0145,2027-01-01,2027-01-15"], [mobile]))
   screen = picker.press("o2\r")
   expect screen.contains("Saved.") and screen.contains("(gap) O2")
   expect screen.contains(
@@ -249,13 +242,13 @@ test "a group that isn't in force avoids a clash, and is saved with a gap" {
 }
 
 test "a gap shows on all of its name's lines, and a new run starts there" {
-  var picker = picker_with_peru([])
+  var picker = Picker.new(dated_sheet(peru_rows))
   saved = picker.press("mobile\r\rlima\r")
   expect saved.contains("Invoice: 2 of 2 mapped, 1 with a gap") and saved.contains(peru_gap)
   expect saved.count("(gap) Lima") == 2
 
-  picker =
-    picker_with_peru(table_file.load("table.json").mappings.map((name, group) => (name, group)))
+  mappings = table_file.load("table.json").mappings.into_list()
+  picker = Picker.new(dated_sheet(peru_rows, mappings))
   first = picker.press("")
   expect picker.app.selected_line == 1 and first.contains(peru_gap)
   expect first.contains("511 2026-01-01 2027-01-10 0.0085")
@@ -271,34 +264,36 @@ test "a gap shows on all of its name's lines, and a new run starts there" {
 }
 
 test "a gap is still explained after a change that couldn't be saved" {
-  var picker = picker_with_peru([mobile, ("Peru", "Lima")])
+  var picker = Picker.new(dated_sheet(peru_rows, [mobile, ("Peru", "Lima")]))
   Fs.free_bytes = 0
   screen = picker.press(ctrl_x)
   expect screen.contains("Couldn't save") and screen.contains(peru_gap)
 }
 
 test "a refused mapping shows no gap" {
-  var picker =
-    Picker.dated(["A,1,2027-01-01,2027-02-01", "A,2,2027-01-01,2027-02-01"], [("A", "Lima")])
+  var picker = Picker.new(
+    dated_sheet(["A,1,2027-01-01,2027-02-01", "A,2,2027-01-01,2027-02-01"], [("A", "Lima")])
+  )
   screen = picker.press("")
   expect screen.contains("(refused) Lima") and not screen.contains("gap")
   expect not screen.contains("has no prefix")
 }
 
 test "Enter maps nothing unless a group is chosen" {
-  var picker = Picker.new()
+  var picker = Picker.new(sheet_for(invoice_csv))
   expect picker.press(each("\r\r\r\r", "zz\r")).contains("0 of 3 mapped")
 }
 
 test "Ctrl-X removes a mapping, which can settle a clash" {
-  var picker = Picker.new([uk, o2])
+  var picker = Picker.new(sheet_for(invoice_csv, [uk, o2]))
   screen = picker.press(ctrl_x)
   expect screen.contains(`The mapping to "United Kingdom Mobile" is removed.`)
   expect screen.contains("1 of 3 mapped") and table_file.load("table.json") == table_of([o2])
 }
 
 test "Ctrl-X names the group that it removed, even if another run has changed that" {
-  var picker = Picker.new([uk]), other = Picker.new([uk])
+  var picker = Picker.new(sheet_for(invoice_csv, [uk]))
+  var other = Picker.new(sheet_for(invoice_csv, [uk]))
   (keys, message) = each(
     ("france\r", `The mapping to "France Fixed" is removed.`),
     (ctrl_x, "Another run has already removed that mapping."),
@@ -309,7 +304,7 @@ test "Ctrl-X names the group that it removed, even if another run has changed th
 }
 
 test "a mapping that can't be saved isn't shown as made, and can be tried again" {
-  var picker = Picker.new()
+  var picker = Picker.new(sheet_for(invoice_csv))
   Fs.free_bytes = 0
   screen = picker.press("uk mob\r")
   expect screen.contains("Couldn't save") and screen.contains("0 of 3 mapped")
@@ -317,23 +312,12 @@ test "a mapping that can't be saved isn't shown as made, and can be tried again"
   expect picker.press("\r").contains("1 of 3 mapped")
 }
 
-const greek_groups_csv = """
-  group,prefix,start,end
-  Alpha,33,2026-01-01,2028-01-01
-  Beta,44,2026-01-01,2028-01-01
-  Gamma,55,2026-01-01,2028-01-01
-  """
-
-fn Picker.with_letters(saved: [(Text, Text)] = []) -> Picker {
-  Picker.of(sheet_for("destination,rate\nA,0.01\nB,0.02\nC,0.03\n", saved, greek_groups_csv))
-}
-
 fn loss_words(count: Int, first: Str) -> Text {
   "Mappings changed or removed elsewhere: {count}, starting with \"{first}\"."
 }
 
 test "when one run replaces another's mapping, both are told" {
-  var first = Picker.with_letters(), second = Picker.with_letters()
+  var first = Picker.new(lettered_sheet()), second = Picker.new(lettered_sheet())
   expect not first.press("alpha\r").contains("elsewhere")
   replacing = second.press("beta\r")
   expect replacing.contains(`It replaces "Alpha", saved elsewhere.`)
@@ -348,7 +332,7 @@ test "when one run replaces another's mapping, both are told" {
 }
 
 test "a run is told of a mapping that it lost when the table was deleted" {
-  var first = Picker.with_letters(), second = Picker.with_letters()
+  var first = Picker.new(lettered_sheet()), second = Picker.new(lettered_sheet())
   _ = second.press("{down}beta\r")
   io.remove("table.json")
   expect not first.press("alpha\r").contains("elsewhere")
@@ -358,7 +342,7 @@ test "a run is told of a mapping that it lost when the table was deleted" {
 }
 
 test "a change that's refused or can't be saved still tells of the invoice's lost mappings" {
-  var picker = Picker.with_letters([("C", "Gamma"), ("Last month", "Beta"), ("B", "Beta")])
+  var picker = Picker.new(lettered_sheet([("C", "Gamma"), ("Last month", "Beta"), ("B", "Beta")]))
   io.save("table.json", `{"mappings": {"C": "Alpha"}}`)
   (keys, message) = each(("alpha\r", "Refused."), ("beta\r", "Couldn't save"))
   Fs.free_bytes = 0
@@ -379,20 +363,20 @@ const own_groups_csv = """
 const two_same_names = "PERU - LIMA,0.0085\nUK Mob,0.012\nFrance Fixed,0.004"
 const lima: (Text, Text) = ("PERU - LIMA", "Perú Lima")
 
-fn Picker.with_own_groups(rows: Str, saved: [(Text, Text)] = []) -> Picker {
-  Picker.of(sheet_for("destination,rate\n{rows}", saved, own_groups_csv))
+fn own_groups_sheet(rows: Str, saved: [(Text, Text)] = []) -> Worksheet {
+  sheet_for("destination,rate\n{rows}", saved, own_groups_csv)
 }
 
 fn tally_words(count: Int) -> Text { "Names mapped to a group of the same name: {count}." }
 
 test "the key help has Ctrl-N, and all of it fits" {
-  var picker = Picker.new()
+  var picker = Picker.new(sheet_for(invoice_csv))
   screen = picker.press(each("", "uk"))
   expect screen.contains("ctrl+n same names") and screen.contains("ctrl+q quit")
 }
 
 test "Ctrl-N maps names to groups of the same name, and then has none left to map" {
-  var picker = Picker.with_own_groups(two_same_names)
+  var picker = Picker.new(own_groups_sheet(two_same_names))
   expect picker.press("").contains("Invoice: 0 of 3 mapped") and not Fs.files.has("table.json")
   for count in [2, 0] {
     screen = picker.press(ctrl_n)
@@ -404,13 +388,13 @@ test "Ctrl-N maps names to groups of the same name, and then has none left to ma
 
 test "Ctrl-N leaves names that are only like a group's" {
   var picker =
-    Picker.with_own_groups("Lima Peru,0.01\nPeruLima,0.01\nFrance,0.01\nFrance Fixed 2,0.01")
+    Picker.new(own_groups_sheet("Lima Peru,0.01\nPeruLima,0.01\nFrance,0.01\nFrance Fixed 2,0.01"))
   screen = picker.press(ctrl_n)
   expect screen.contains(tally_words(0)) and screen.contains("Invoice: 0 of 4 mapped")
 }
 
 test "Ctrl-N chooses among several groups only by the exact spelling" {
-  var picker = Picker.with_own_groups("SPAIN MOBILE,0.02\nspain-mobile,0.02")
+  var picker = Picker.new(own_groups_sheet("SPAIN MOBILE,0.02\nspain-mobile,0.02"))
   expect picker.press(ctrl_n).contains(tally_words(1)) and picker.go("") == "spain-mobile"
   expect table_file.load("table.json") == table_of([("SPAIN MOBILE", "SPAIN MOBILE")])
 }
@@ -418,7 +402,7 @@ test "Ctrl-N chooses among several groups only by the exact spelling" {
 test "Ctrl-N keeps saved mappings, and clears what's typed" {
   saved: List<(Text, Text)> = [("France Fixed", "Spain Mobile"), ("Perú Lima", "Gone")]
   var picker =
-    Picker.with_own_groups("Chile Mobile,0.03\nFrance Fixed,0.004\nPerú Lima,0.0085", saved)
+    Picker.new(own_groups_sheet("Chile Mobile,0.03\nFrance Fixed,0.004\nPerú Lima,0.0085", saved))
   screen = picker.press("fra{ctrl_n}")
   expect screen.contains(tally_words(1)) and screen.contains("type part of its name")
   expect screen.contains("Perú Lima 0.0085 (missing) Gone") and picker.go("") == "Perú Lima"
@@ -426,12 +410,12 @@ test "Ctrl-N keeps saved mappings, and clears what's typed" {
 }
 
 test "Ctrl-N counts names and not lines, and stops at a gap" {
-  rows = """
-    France Fixed,0.004,2027-01-01,2027-01-15
-    France Fixed,0.005,2027-01-15,2027-02-01
-    Chile Mobile,0.03,2027-01-01,2027-02-01
-    """
-  var picker = Picker.of(sheet_for(dated_header + rows, [], own_groups_csv))
+  rows = [
+    "France Fixed,0.004,2027-01-01,2027-01-15",
+    "France Fixed,0.005,2027-01-15,2027-02-01",
+    "Chile Mobile,0.03,2027-01-01,2027-02-01",
+  ]
+  var picker = Picker.new(dated_sheet(rows, [], own_groups_csv))
   screen = picker.press(ctrl_n)
   expect screen.contains("Invoice: 2 of 2 mapped, 1 with a gap") and picker.go("") == "Chile Mobile"
   expect screen.contains(tally_words(2))
@@ -440,7 +424,7 @@ test "Ctrl-N counts names and not lines, and stops at a gap" {
 
 test "if Ctrl-N can't save, it maps nothing, and leaves the search and the selection" {
   (keys, typed, row) = each(("", "", 0), ("{down}fra", "fra", 1))
-  var picker = Picker.with_own_groups(two_same_names)
+  var picker = Picker.new(own_groups_sheet(two_same_names))
   picker.table_path = "lost/table.json"
   screen = picker.press(keys + ctrl_n)
   expect screen.contains("Couldn't save the change") and screen.contains("Invoice: 0 of 3 mapped")
@@ -449,20 +433,20 @@ test "if Ctrl-N can't save, it maps nothing, and leaves the search and the selec
 }
 
 test "Ctrl-N goes back to the top when nothing is left to do" {
-  var picker = Picker.with_own_groups("PERU - LIMA,0.0085\nFrance Fixed,0.004")
+  var picker = Picker.new(own_groups_sheet("PERU - LIMA,0.0085\nFrance Fixed,0.004"))
   expect picker.row(down) == 1 and picker.row(ctrl_n) == 0
 }
 
 test "Ctrl-N neither replaces nor counts a mapping that another run has just saved" {
-  var picker = Picker.with_own_groups(two_same_names)
-  var other = Picker.with_own_groups(two_same_names)
+  var picker = Picker.new(own_groups_sheet(two_same_names))
+  var other = Picker.new(own_groups_sheet(two_same_names))
   _ = other.press("{shift_tab}chile\r")
   expect picker.press(ctrl_n).contains(tally_words(1))
   expect table_file.load("table.json") == table_of([lima, ("France Fixed", "Chile Mobile")])
 }
 
 test "Ctrl-N refuses a name that would clash, and names both prefixes and the shared dates" {
-  var picker = Picker.dated(["MOBILE,0.012,,", "o2,0.0145,,", "Lima,0.0085,,"])
+  var picker = Picker.new(dated_sheet(["MOBILE,0.012,,", "o2,0.0145,,", "Lima,0.0085,,"]))
   screen = picker.press(ctrl_n)
   expect screen.contains(
     tally_words(2)
@@ -491,7 +475,7 @@ test "typing a group's name as Ctrl-N would take it saves that group" {
     ("COTE D'IVOIRE", "Côte d’Ivoire"),
     ("PERU - LIMA", "Perú Lima"),
   )
-  var picker = Picker.of(sheet_for("destination,rate\nA,0.01\n", [], groups_text))
+  var picker = Picker.new(sheet_for("destination,rate\nA,0.01\n", [], groups_text))
   expect picker.press("{typed}\r").contains("Saved.")
   expect table_file.load("table.json") == table_of([("A", group)])
 }
@@ -499,7 +483,7 @@ test "typing a group's name as Ctrl-N would take it saves that group" {
 test "a refusal is shown in full when the names are long" {
   long = "Mobile ".repeat(12)
   sheet = sheet_for("destination,rate\n{long}A,1\n{long}B,2\n", [("{long}A", uk.1)])
-  var picker = Picker.of(sheet)
+  var picker = Picker.new(sheet)
   expect picker.press("o2\r").contains("but 447 is 1 under \"{long}A\".")
 }
 
@@ -524,7 +508,7 @@ test "at 80 columns, a rate has all its places, and groups that end differently 
     {claro} Prepaid,1809,2027-01-01,2027-02-01
     {claro} Postpaid,1829,2027-01-01,2027-02-01
     """
-  var picker = Picker.of(sheet_for("destination,rate\nDR,0.0123456789\n", [], groups_text))
+  var picker = Picker.new(sheet_for("destination,rate\nDR,0.0123456789\n", [], groups_text))
   expect picker.press("claro").contains("1809 2027-01-01 2027-02-01 0.0123456789")
   expect shows(picker.draw(""), 0, middle, "• {claro} Prepaid • {claro} Postpaid")
 }
@@ -550,7 +534,7 @@ test "at 80 columns, no name, prefix, rate or date is cut short" (
   }
 
   groups_text = "group,prefix,start,end\n{group},{digits},2027-01-01,2027-02-01\n"
-  var picker = Picker.of(sheet_for(invoice_text, [], groups_text))
+  var picker = Picker.new(sheet_for(invoice_text, [], groups_text))
 
   searching = picker.draw("g")
   expect shows(searching, 0, middle, group)
@@ -594,7 +578,7 @@ test "Ctrl-N's refusal and a gap leave the selected name and its group whole" {
     {breakout} 3,4478,2026-01-01,2028-01-01
     """
   rows = "{breakout} 1,0.0123,2025-01-01,2027-02-01\n{breakout} 2,0.0123,,\n{breakout} 3,0.0456,,"
-  var picker = Picker.of(sheet_for(dated_header + rows, [], groups_text))
+  var picker = Picker.new(sheet_for(dated_header + rows, [], groups_text))
   expect picker.press(ctrl_n).contains(
     tally_words(2)
       + " \"{breakout} 3\" is refused."
@@ -641,7 +625,7 @@ test "whatever the message says, it's whole, and so are the selected name and it
   above = List.filled_by(lines_above % 10, day => "Z,0.0123,2027-01-1{day},2027-02-01\n").join("")
   saved: List<(Text, Text)> = [("Z", "Z"), (n2, n2)]
   rows = "{above}{n1},0.0999,2025-01-01,2027-02-01\n{n2},0.0123,,\n{g3},0.0456,,"
-  var picker = Picker.of(sheet_for(dated_header + rows, saved + [(n1, g1)], groups_text))
+  var picker = Picker.new(sheet_for(dated_header + rows, saved + [(n1, g1)], groups_text))
   if is_changed_elsewhere {
     io.save("table.json", mapping_table.encode(table_of(saved + [(n1, g4)])))
   }
@@ -666,7 +650,7 @@ test "whatever the message says, it's whole, and so are the selected name and it
 
 test "the longest name is whole beside dates and the widest rate" {
   name = "N{"Mobile ".repeat(14)}M."
-  var picker = Picker.dated(["{name},-922337203.6854775807,2027-01-02,2027-01-31"])
+  var picker = Picker.new(dated_sheet(["{name},-922337203.6854775807,2027-01-02,2027-01-31"]))
   screen = picker.draw("")
   rate_column = screen.lines()[1].char_list().find('R') else panic("the header has Rate")
   expect shows(screen, 0, rate_column, name)
@@ -676,7 +660,7 @@ test "Page Down reaches every prefix, even where their rows wrap" {
   lead = each("44", "441234567890123")
   var groups_text = "group,prefix,start,end\n"
   for ending in 10..30 { groups_text.add("UK,{lead}{ending},2027-01-01,2027-02-01\n") }
-  var picker = Picker.of(sheet_for("destination,rate\nA,0.0123456789\n", [], groups_text))
+  var picker = Picker.new(sheet_for("destination,rate\nA,0.0123456789\n", [], groups_text))
   var pages: List<Text> = [picker.draw("uk")]
   for _ in 0..10 { pages.push(picker.draw(page_down)) }
   for ending in 10..30 {
@@ -711,7 +695,7 @@ test "whatever is typed on any screen, the file is up to date and has no clash" 
   columns: u8,
   rows: u8,
 ) {
-  var picker = Picker.new(size: (columns, rows % 40))
+  var picker = Picker.new(sheet_for(invoice_csv), size: (columns, rows % 40))
   for step in steps {
     _ = picker.press(step.keys)
     saved = table_file.load("table.json")

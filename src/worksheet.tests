@@ -1,4 +1,4 @@
-import ./samples { changing_groups_csv, dated_header, invoice_csv, january, sheet_for, table_of }
+import ./samples { dated_sheet, invoice_csv, january, sheet_for, table_of }
 
 const mobile = "United Kingdom Mobile"
 const o2 = "United Kingdom O2"
@@ -54,7 +54,7 @@ test "a saved mapping can outlive its group" {
 }
 
 fn status_in_lima(rows: [Str]) -> Status {
-  var sheet = sheet_for(dated_header + rows.join("\n"), [], changing_groups_csv)
+  var sheet = dated_sheet(rows)
   sheet.map("Peru", "Lima")
   sheet.status("Peru")
 }
@@ -77,37 +77,33 @@ test "rates may differ on days when the group has no prefix, which shows as a ga
     == :mapped("Lima", january(20, 25))
 }
 
-fn sheet_of(rows: [Str], saved: [(Text, Text)] = []) -> Worksheet {
-  sheet_for(dated_header + rows.join("\n"), saved, changing_groups_csv)
-}
-
 test "names are mapped to groups of the same name, unless they have a mapping of any kind" {
   saved: List<(Text, Text)> = [("LIMA", "Gone"), ("Mobile", "Lima"), ("Last month", "O2")]
-  var sheet = sheet_of(["LIMA,1,,", "Mobile,1,,", "o2,2,,", "Chile,3,,"], saved)
+  var sheet = dated_sheet(["LIMA,1,,", "Mobile,1,,", "o2,2,,", "Chile,3,,"], saved)
   expect sheet.map_same_names() == Tally { count: 1, first_refusal: none }
   expect sheet.table == table_of(saved + [("o2", "O2")])
 }
 
 test "of two same names that clash, the later is refused, and the rest are mapped" {
   (first, second) = each(("Mobile", "O2"), ("O2", "Mobile"))
-  var sheet = sheet_of(["{first},1,,", "{second},2,,", "Lima,3,,"])
+  var sheet = dated_sheet(["{first},1,,", "{second},2,,", "Lima,3,,"])
   tally = sheet.map_same_names()
   expect tally.count == 2 and tally.first_refusal?.ours.line.destination == second
   expect sheet.table == table_of([(first, first), ("Lima", "Lima")])
 }
 
 test "a same name gives way to a saved mapping, even one that's later or refused" {
-  var sheet = sheet_of(["Mobile,1,,", "UK,2,,", each("Other,3,,", "UK,3,,")], [("UK", "O2")])
+  var sheet = dated_sheet(["Mobile,1,,", "UK,2,,", each("Other,3,,", "UK,3,,")], [("UK", "O2")])
   expect sheet.map_same_names().count == 0 and sheet.table == table_of([("UK", "O2")])
 }
 
 test "a same name that clashes with itself is refused, and holds up no other" {
-  var sheet = sheet_of(["Mobile,1,,", "Mobile,2,,", "O2,3,,"])
+  var sheet = dated_sheet(["Mobile,1,,", "Mobile,2,,", "O2,3,,"])
   expect sheet.map_same_names().count == 1 and sheet.table == table_of([("O2", "O2")])
 }
 
 test "spellings of one group's name share it unless their rates differ on a day" {
-  var sheet = sheet_of([
+  var sheet = dated_sheet([
     "MOBILE,1,2027-01-01,2027-01-15",
     "mobile,2,2027-01-14,2027-01-20",
     "Mobile,3,2027-01-15,2027-02-01",
