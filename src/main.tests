@@ -3,10 +3,10 @@ import extra/tui
 import server/scenarios {
   CommandResult, HostProcess, becomes_true, run_command, start_command, write_file,
 }
+import ./keys { ctrl_c, ctrl_q }
 import ./samples { dated_header, groups_csv, invoice_csv }
 
 const arguments = "invoice.csv groups.csv table.json"
-const quit = "\x11"
 
 fn with_files(story: fn()) {
   scenarios.run(
@@ -36,7 +36,7 @@ fn start() -> HostProcess {
 }
 
 test "Ctrl-Q quits, and Ctrl-C isn't a success" with scenarios {
-  (key, exit_code) = each((quit, 0), ("\x03", 130))
+  (key, exit_code) = each((ctrl_q, 0), (ctrl_c, 130))
   with_files(() => {
     picker = start()
     picker.type_text(key)

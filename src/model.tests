@@ -5,6 +5,7 @@ import io
 import system { FakeDisk }
 import extra/term_ui as ui
 import ./app { App }
+import ./keys { backspace, ctrl_n, ctrl_u, ctrl_x, down, escape, page_down, page_up, shift_tab, up }
 import ./mapping_table
 import ./samples { sheet_for, table_of }
 import ./table_file
@@ -312,7 +313,7 @@ fn Analyst.enter(edit self, edit file: Mappings?) {
 
 fn Analyst.unmap(edit self, edit file: Mappings?) {
   name = @line().name
-  @press("\x18")
+  @press(ctrl_x)
   if not @desk.mappings.has(name) { return }
   losses = @catch_up(file)
   expect @screen.message
@@ -327,7 +328,7 @@ fn Analyst.unmap(edit self, edit file: Mappings?) {
 
 // Each name that the file lacks is tried on its own group, one after another.
 fn Analyst.map_same_names(edit self, edit file: Mappings?) {
-  @press("\x0e")
+  @press(ctrl_n)
   @check_news(@catch_up(file))
   var count = 0, refused = List<Name>()
   for name in @desk.names().filter(name => not @desk.mappings.has(name)) {
@@ -357,12 +358,12 @@ fn Analyst.map_same_names(edit self, edit file: Mappings?) {
 table Key   | bytes: Str {
   space     | " "
   letter    | "r"
-  backspace | "\x7f"
-  escape    | "\x1b"
-  up        | "\x1b[A"
-  down      | "\x1b[B"
-  page_up   | "\x1b[5~"
-  page_down | "\x1b[6~"
+  backspace | backspace
+  escape    | escape
+  up        | up
+  down      | down
+  page_up   | page_up
+  page_down | page_down
 }
 
 type Action =
@@ -381,7 +382,7 @@ type Action =
 fn Analyst.act(edit self, action: Action, edit file: Mappings?) {
   match action {
     :map_to(group) => {
-      @press("\x15{group}")
+      @press("{ctrl_u}{group}")
       expect @screen.selected_group == known_groups.first_where(known => known == group)
       @check_screen()
       @enter(edit file)
@@ -391,7 +392,7 @@ fn Analyst.act(edit self, action: Action, edit file: Mappings?) {
       @act(:map_to(group), edit file)
     }
     :map_to_second_match => {
-      @press("\x15red\x1b[B")
+      @press("{ctrl_u}red{down}")
       expect @screen.selected_group == :redder
       @enter(edit file)
     }
@@ -399,7 +400,7 @@ fn Analyst.act(edit self, action: Action, edit file: Mappings?) {
     :enter => @enter(edit file)
     :unmap => @unmap(edit file)
     :next => @go_to_unmapped_or_gap("\t", 1)
-    :previous => @go_to_unmapped_or_gap("\x1b[Z", -1)
+    :previous => @go_to_unmapped_or_gap(shift_tab, -1)
     :press(key) => @press(key.bytes)
     :restart(invoice) => self = Analyst.new(@desk.groups, invoice, file else Map())
     :delete_table => {

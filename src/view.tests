@@ -2,6 +2,7 @@
 import io
 import system { FakeDisk }
 import ./invoice { Rate }
+import ./keys { backspace, ctrl_n, ctrl_x, down, escape, page_down, page_up, shift_tab, up }
 import ./mapping_table
 import ./samples {
   changing_groups_csv, dated_header, dated_sheet, france, invoice_csv, lettered_sheet, o2,
@@ -11,14 +12,6 @@ import ./table_file
 import ./worksheet { Worksheet }
 
 with Fs, Disk, FileInfo, FileControl = FakeDisk.new()
-
-const up = "\x1b[A"
-const down = "\x1b[B"
-const escape = "\x1b"
-const ctrl_x = "\x18"
-const ctrl_n = "\x0e"
-const shift_tab = "\x1b[Z"
-const page_down = "\x1b[6~"
 
 type Picker { app: App, session: ui.Session, table_path: Path = "table.json" }
 
@@ -481,10 +474,9 @@ test "typing a group's name as Ctrl-N would take it saves that group" {
 }
 
 test "a refusal is shown in full when the names are long" {
-  long = "Mobile ".repeat(12)
-  sheet = sheet_for("destination,rate\n{long}A,1\n{long}B,2\n", [("{long}A", uk.1)])
-  var picker = Picker.new(sheet)
-  expect picker.press("o2\r").contains("but 447 is 1 under \"{long}A\".")
+  (first, second) = (long_name(85, "Mobile ", "A"), long_name(85, "Mobile ", "B"))
+  var picker = Picker.new(sheet_for("destination,rate\n{first},1\n{second},2\n", [(first, uk.1)]))
+  expect picker.press("o2\r").contains("but 447 is 1 under \"{first}\".")
 }
 
 // Whether the text is in these columns of the screen, even if it wraps.
@@ -497,6 +489,16 @@ fn shows(screen: Str, left: Size, right: Size, text: Str) -> Bool {
   }
 
   found.contains(text.replace(" ", ""))
+}
+
+// Where the invoice's columns begin. If it has none for dates, `start` is where the group's does.
+data Header { rate: Size, start: Size, group: Size }
+
+fn Header.of(screen: Str) -> Header {
+  titles = screen.lines()[1].char_list()
+  rate = titles.find('R') else panic("the header has Rate")
+  group = titles.find('G') else panic("the header has Group")
+  Header { rate, start: titles.find('S') else group, group }
 }
 
 const middle = 32  // where the prefix panel begins, at 80 columns
@@ -523,9 +525,9 @@ test "at 80 columns, no name, prefix, rate or date is cut short" (
   has_spaces: Bool,
   is_dated: Bool,
 ) {
-  filler = (if has_spaces { "Mobile " } else { "Mobile" }).repeat(20)
-  name = "N{filler[..name_length - 1]}."
-  group = "G{filler[..group_length - 1]}."
+  word = if has_spaces { "Mobile " } else { "Mobile" }
+  name = long_name(name_length + 1, word, ".", initial: "N")
+  group = long_name(group_length + 1, word, ".", initial: "G")
   digits = "1234567890".repeat(10)[..prefix_length]
   invoice_text = if is_dated {
     "{dated_header}{name},{rate},2027-01-02,2027-01-31\n"
@@ -544,55 +546,49 @@ test "at 80 columns, no name, prefix, rate or date is cut short" (
   }
 
   screen = picker.draw("")
-  header = screen.lines()[1].char_list()
-  rate_column = header.find('R') else panic("the header has Rate")
-  group_column = header.find('G') else panic("the header has Group")
-  expect shows(screen, 0, rate_column, name) and shows(screen, group_column, 80, group)
-  start_column = header.find('S') else group_column
-  expect shows(screen, rate_column, start_column, rate_text(rate))
-  expect shows(screen, start_column, group_column, "2027-01-02 2027-01-31") == is_dated
+  header = Header.of(screen)
+  expect shows(screen, 0, header.rate, name) and shows(screen, header.group, 80, group)
+  expect shows(screen, header.rate, header.start, rate_text(rate))
+  expect shows(screen, header.start, header.group, "2027-01-02 2027-01-31") == is_dated
 }
 
 // Whether the selected row has this name and status whole, and the prefixes' panel has the group.
 fn shows_selection(screen: Str, name: Str, status: Str, group: Str) -> Bool {
   lines = screen.lines()
-  header = lines[1].char_list()
-  rate_column = header.find('R') else panic("the header has Rate")
-  group_column = header.find('G') else panic("the header has Group")
+  header = Header.of(screen)
   bottom = lines.find_where(line => line.starts_with("╰")) else panic("it has panels")
   (above, below) =
     (lines[..bottom].join("\n"), lines[bottom..].filter(line => line.count("│") == 4).join("\n"))
-  shows(above, 0, rate_column, name)
-    and shows(above, group_column, 80, status)
+  shows(above, 0, header.rate, name)
+    and shows(above, header.group, 80, status)
     and (shows(below, middle, 80, group) or lines[bottom + 1].contains(": {group} "))
 }
 
-const breakout =
-  "International Mobile Special Services Premium Rate Northern Province Operator Breakout Zone"
-
 test "Ctrl-N's refusal and a gap leave the selected name and its group whole" {
+  // Names with these words were once cut short.
+  stem =
+    "International Mobile Special Services Premium Rate Northern Province Operator Breakout Zone"
   groups_text = """
     group,prefix,start,end
-    {breakout} 1,33,2026-01-01,2028-01-01
-    {breakout} 2,447,2026-01-01,2028-01-01
-    {breakout} 3,4478,2026-01-01,2028-01-01
+    {stem} 1,33,2026-01-01,2028-01-01
+    {stem} 2,447,2026-01-01,2028-01-01
+    {stem} 3,4478,2026-01-01,2028-01-01
     """
-  rows = "{breakout} 1,0.0123,2025-01-01,2027-02-01\n{breakout} 2,0.0123,,\n{breakout} 3,0.0456,,"
+  rows = "{stem} 1,0.0123,2025-01-01,2027-02-01\n{stem} 2,0.0123,,\n{stem} 3,0.0456,,"
   var picker = Picker.new(sheet_for(dated_header + rows, [], groups_text))
   expect picker.press(ctrl_n).contains(
     tally_words(2)
-      + " \"{breakout} 3\" is refused."
+      + " \"{stem} 3\" is refused."
       + " Prefixes 4478 and 447 overlap from 2026-01-01 until 2028-01-01 (not included)."
-      + " 4478 is 0.0456 under \"{breakout} 3\", but 447 is 0.0123 under \"{breakout} 2\"."
+      + " 4478 is 0.0456 under \"{stem} 3\", but 447 is 0.0123 under \"{stem} 2\"."
   )
-  expect picker.go("") == "{breakout} 1"
-  expect shows_selection(picker.draw(""), "{breakout} 1", "(gap) {breakout} 1", "{breakout} 1")
+  expect picker.go("") == "{stem} 1"
+  expect shows_selection(picker.draw(""), "{stem} 1", "(gap) {stem} 1", "{stem} 1")
 }
 
-// A name of this many characters, which ends with the tag. Its words are this long.
-fn long_name(length: Size, word_length: Size, tag: Str) -> Text {
-  filler = ("Telecommunication".repeat(6)[..word_length] + " ").repeat(50)
-  filler[..length - tag.size] + tag
+// A name of this many characters, which repeats the word between its initial and its ending.
+fn long_name(length: Size, word: Str, ending: Str, initial: Str = "") -> Text {
+  (initial + word.repeat(length))[..length - ending.size] + ending
 }
 
 type NameLength = Int where 3 <= it <= 100
@@ -600,10 +596,10 @@ type WordLength = Int where 1 <= it <= 9 or it == 100
 
 // What the analyst does on the selected name, and how the whole of its message ends.
 table Trial  | keys: Str | ending: Str {
-  same_names | "\x0e"    | `but 447 is 0.0123 under "N2".`
+  same_names | ctrl_n    | `but 447 is 0.0123 under "N2".`
   accept     | "g1\r"    | "To choose another group, type part of its name."
   refuse     | "g3\r"    | `but 447 is 0.0123 under "N2".`
-  unmap      | "\x18"    | `" is removed.`
+  unmap      | ctrl_x    | `" is removed.`
 }
 
 test "whatever the message says, it's whole, and so are the selected name and its group" (
@@ -613,8 +609,9 @@ test "whatever the message says, it's whole, and so are the selected name and it
   lines_above: u8,
 ) {
   trial = each(Trial.all)
+  word = "Telecommunication".repeat(6)[..word_length] + " "
   [n1, n2, g1, g3, g4] = ["N1", "N2", "G1", "G3", "G4"].map(
-    tag => long_name(shorter else 100, word_length, tag)
+    tag => long_name(shorter else 100, word, tag)
   ) else panic("there are five")
   var groups_text = "group,prefix,start,end\n"
   for (group, prefix) in [(g1, 33), (n2, 447), (g3, 4478), (g4, 34), ("Z", 9)] {
@@ -649,11 +646,10 @@ test "whatever the message says, it's whole, and so are the selected name and it
 }
 
 test "the longest name is whole beside dates and the widest rate" {
-  name = "N{"Mobile ".repeat(14)}M."
+  name = long_name(101, "Mobile ", ".", initial: "N")
   var picker = Picker.new(dated_sheet(["{name},-922337203.6854775807,2027-01-02,2027-01-31"]))
   screen = picker.draw("")
-  rate_column = screen.lines()[1].char_list().find('R') else panic("the header has Rate")
-  expect shows(screen, 0, rate_column, name)
+  expect shows(screen, 0, Header.of(screen).rate, name)
 }
 
 test "Page Down reaches every prefix, even where their rows wrap" {
@@ -676,16 +672,16 @@ table Step        | keys: Str {
   map_to_france   | "france\r"
   list_all        | " "
   enter           | "\r"
-  backspace       | "\x7f"
-  clear           | "\x1b"
+  backspace       | backspace
+  clear           | escape
   next            | "\t"
-  previous        | "\x1b[Z"
-  up              | "\x1b[A"
-  down            | "\x1b[B"
-  page_up         | "\x1b[5~"
-  page_down       | "\x1b[6~"
-  unmap           | "\x18"
-  map_same_names  | "\x0e"
+  previous        | shift_tab
+  up              | up
+  down            | down
+  page_up         | page_up
+  page_down       | page_down
+  unmap           | ctrl_x
+  map_same_names  | ctrl_n
 }
 
 type Steps = List<Step> where it.size <= 25
