@@ -40,7 +40,7 @@ pub const changing_groups_csv = """
   """
 
 // No two of these overlap.
-const greek_groups_csv = """
+pub const greek_groups_csv = """
   group,prefix,start,end
   Alpha,33,2026-01-01,2028-01-01
   Beta,44,2026-01-01,2028-01-01

@@ -2,7 +2,7 @@
 import system { FakeDisk }
 import ./keys { backspace, ctrl_n, ctrl_x, down, escape, page_down, page_up, shift_tab, up }
 import ./picker { Picker }
-import ./samples { france, invoice_csv, o2, sheet_for, table_of, uk }
+import ./samples { france, invoice_csv, lettered_sheet, o2, sheet_for, table_of, uk }
 import ./table_file
 
 with Fs, Disk, FileInfo, FileControl = FakeDisk.new()
@@ -27,6 +27,12 @@ table Step        | keys: Str {
 }
 
 type Steps = List<Step> where it.size <= 25
+
+// Returns the first prefix in sight, if the prefixes all start on 2026-01-01.
+fn first_prefix(screen: Str) -> Text {
+  (before, _) = screen.cut_text(" 2026-01-01")
+  before.split_text("│").last() else panic("it's in a panel")
+}
 
 test "it starts at the first unmapped name, and Tab skips the mapped ones" {
   var picker = Picker.new(sheet_for(invoice_csv, [uk]))
@@ -69,6 +75,21 @@ test "Page Down scrolls the prefixes, and stays on the name" {
   expect picker.press(page_down).contains("332 ")
 }
 
+test "Page Up undoes Page Down, and another match is previewed from its top" {
+  var groups_text = "group,prefix,start,end\n"
+  for ending in 10..40 {
+    groups_text.add("Long one,44{ending},2026-01-01,2028-01-01\n")
+    groups_text.add("Long two,55{ending},2026-01-01,2028-01-01\n")
+  }
+
+  var picker = Picker.new(lettered_sheet([], groups_text))
+  expect first_prefix(picker.press("long")) == "4410"
+  expect first_prefix(picker.press(page_down)) == "4417"
+  expect first_prefix(picker.press(page_up)) == "4410"
+  other = picker.press(page_down + down)
+  expect other.contains("Preview: Long two") and first_prefix(other) == "5510"
+}
+
 test "saved mappings that this invoice can't use count as unmapped, and say why" {
   var picker = Picker.new(sheet_for(invoice_csv, [uk, o2, ("FR Fix", "Gone")]))
   screen = picker.press("")
@@ -88,6 +109,15 @@ test "Down stays on the name when nothing matches" {
   var picker = Picker.new(sheet_for(invoice_csv))
   expect picker.press("zz").contains("No group matches.")
   expect picker.go(down) == "UK Mob"
+}
+
+test "with no match and no mapping, neither Enter nor Ctrl-X makes a table" {
+  var picker = Picker.new(lettered_sheet())
+  screen = picker.press("zz")
+  expect screen.contains("No group matches.")
+  expect screen.contains("Try fewer letters. A space by itself lists every group.")
+  _ = picker.press("\r{ctrl_x}")
+  expect not Fs.files.has("table.json")
 }
 
 test "Escape clears the search, and so does moving to another name" {
@@ -148,6 +178,14 @@ test "Ctrl-X removes a mapping, which can settle a clash" {
   screen = picker.press(ctrl_x)
   expect screen.contains(`The mapping to "United Kingdom Mobile" is removed.`)
   expect screen.contains("1 of 3 mapped") and table_file.load("table.json") == table_of([o2])
+}
+
+test "Ctrl-X removes a mapping whose group is gone" {
+  var picker = Picker.new(lettered_sheet([("A", "Gone")]))
+  screen = picker.press(ctrl_x)
+  expect screen.contains(`The mapping to "Gone" is removed.`)
+  expect screen.contains("A 0.01 (unmapped)") and Fs.files.has("table.json")
+  expect table_file.load("table.json") == table_of([])
 }
 
 test "whatever is typed on any screen, the file is up to date and has no clash" (

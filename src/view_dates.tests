@@ -2,7 +2,9 @@
 import system { FakeDisk }
 import ./keys { ctrl_x, down, shift_tab, up }
 import ./picker { Picker }
-import ./samples { changing_groups_csv, dated_header, dated_sheet, sheet_for, table_of }
+import ./samples {
+  changing_groups_csv, dated_header, dated_sheet, greek_groups_csv, sheet_for, table_of,
+}
 import ./table_file
 
 with Fs, Disk, FileInfo, FileControl = FakeDisk.new()
@@ -136,6 +138,18 @@ test "a gap shows on all of its name's lines, and a new run starts there" {
   expect second.contains("5112 2027-01-10 2027-01-20 not billed")
   expect second.contains("519 2027-01-25 2028-01-01 0.009")
   expect picker.row(up + up) == 0 and picker.row(each("\t", "\r", shift_tab)) == 1
+}
+
+test "once every name is mapped, Enter goes on to one that has a gap" {
+  rows = ["A,0.01,2027-01-01,2027-02-01", "B,0.02,2027-12-01,2028-02-01"]
+  var picker = Picker.new(dated_sheet(rows, [("B", "Beta")], greek_groups_csv))
+  saved = picker.press("alpha\r")
+  expect saved.contains("Invoice: 2 of 2 mapped, 1 with a gap")
+  expect saved.contains("Saved. Enter goes to the next name that's unmapped or has a gap.")
+  expect picker.press("\r").contains(
+    `To choose another group, type part of its name. "B" is billed from 2028-01-01 until`
+      + ` 2028-02-01 (not included), when "Beta" has no prefix.`
+  )
 }
 
 test "a gap is still explained after a change that couldn't be saved" {

@@ -117,6 +117,16 @@ test "the longest name is whole beside dates and the widest rate" {
   expect shows(screen, 0, Header.of(screen).rate, name)
 }
 
+// At 80 by 24, this prefix's rate is out of sight. README.md gives that as a limit.
+test "a larger screen has room for a prefix of four rows, beside the longest names" {
+  (name, group) = (long_name(101, "Teleco ", "N."), long_name(89, "Teleco ", "G."))
+  (digits, rate) = ("1234567890".repeat(10)[..92], "100035002.2366659915")
+  groups_text = "group,prefix,start,end\n{group},{digits},2027-01-01,2027-02-01\n"
+  sheet = dated_sheet(["{name},{rate},2027-01-02,2027-01-31"], [], groups_text)
+  var picker = Picker.new(sheet, size: (80, 26))
+  expect shows(picker.draw("g"), middle, 80, "{digits} 2027-01-01 2027-02-01 {rate}")
+}
+
 test "Page Down reaches every prefix, even where their rows wrap" {
   lead = each("44", "441234567890123")
   var groups_text = "group,prefix,start,end\n"

@@ -2,7 +2,7 @@
 import system { FakeDisk }
 import ./keys { ctrl_n, down, shift_tab }
 import ./picker { Picker, tally_words }
-import ./samples { dated_sheet, sheet_for, table_of }
+import ./samples { dated_sheet, lettered_sheet, sheet_for, table_of }
 import ./table_file
 import ./worksheet { Worksheet }
 
@@ -87,6 +87,23 @@ test "Ctrl-N refuses a name that would clash, and names both prefixes and the sh
   )
   expect screen.contains("o2 0.0145 (unmapped)") and picker.go("") == "o2"
   expect table_file.load("table.json") == table_of([("MOBILE", "Mobile"), ("Lima", "Lima")])
+}
+
+test "Ctrl-N counts a prefix's leading zeros, but not its plus sign" {
+  groups_text = """
+    group,prefix,start,end
+    A,44,2026-01-01,2028-01-01
+    B,0044,2026-01-01,2028-01-01
+    C,+447,2026-01-01,2028-01-01
+    """
+  var picker = Picker.new(lettered_sheet([], groups_text))
+  expect picker.press(ctrl_n).contains(
+    tally_words(2)
+      + ` "C" is refused.`
+      + " Prefixes 447 and 44 overlap from 2026-01-01 until 2028-01-01 (not included)."
+      + ` 447 is 0.03 under "C", but 44 is 0.01 under "A".`
+  )
+  expect table_file.load("table.json") == table_of([("A", "A"), ("B", "B")])
 }
 
 test "if Ctrl-N can't save, it maps nothing, and leaves the search and the selection" {

@@ -17,6 +17,29 @@ test "a mapping that can't be saved isn't shown as made, and can be tried again"
   expect picker.press("\r").contains("1 of 3 mapped")
 }
 
+test "a table that's damaged is left alone, and the change can be tried once it's mended" {
+  var picker = Picker.new(lettered_sheet([("A", "Alpha")]))
+  io.save("table.json", "half a table")
+  damaged = picker.press("beta\r")
+  expect damaged.contains("Couldn't save the change: the file is no longer a mapping table:")
+  expect damaged.contains("1 of 3 mapped") and picker.app.search.typed == "beta"
+  expect io.read_text("table.json") == "half a table"
+
+  io.save("table.json", `{"mappings": {}}`)
+  mended = picker.press("\r")
+  expect mended.contains("Saved.") and mended.contains(loss_words(1, "A"))
+  expect table_file.load("table.json") == table_of([("B", "Beta")])
+}
+
+test "a table that's deleted is written again, without a word" {
+  saved: List<(Text, Text)> = [("A", "Alpha"), ("Last month", "Gamma")]
+  var picker = Picker.new(lettered_sheet(saved))
+  screen = picker.press("beta\r")
+  expect screen.contains("Saved. Enter goes to the next unmapped name.")
+  expect not screen.contains("elsewhere")
+  expect table_file.load("table.json") == table_of(saved + [("B", "Beta")])
+}
+
 test "a change that's refused or can't be saved still tells of the invoice's lost mappings" {
   var picker = Picker.new(lettered_sheet([("C", "Gamma"), ("Last month", "Beta"), ("B", "Beta")]))
   io.save("table.json", `{"mappings": {"C": "Alpha"}}`)
@@ -52,6 +75,18 @@ test "when one run replaces another's mapping, both are told" {
 
   again = second.press("alpha\r")
   expect again.contains("Saved.") and not again.contains("elsewhere")
+}
+
+test "runs that agree on a mapping are told nothing, until one changes what the other has" {
+  var first = Picker.new(lettered_sheet()), second = Picker.new(lettered_sheet())
+  for screen in [first.press("alpha\r"), second.press("alpha\r"), first.press("beta\r")] {
+    expect screen.contains("Saved.") and not screen.contains("elsewhere")
+  }
+
+  expect second.press("gamma\r").contains(
+    `Saved. Enter goes to the next unmapped name. It replaces "Beta", saved elsewhere. `
+      + loss_words(1, "A")
+  )
 }
 
 test "a run is told of a mapping that it lost when the table was deleted" {
