@@ -1,9 +1,14 @@
 // Types into the built program, PROGRAM, on a terminal of its own, and checks what it draws.
 import exec
-import io
 import settings
 import tasks
 import extra/tui
+import ./files { Mappings }
+
+pub const down = "\x1b[B"
+pub const ctrl_n = "\x0e"
+pub const ctrl_u = "\x15"  // clears the input
+const ctrl_q = "\x11"
 
 const longest_wait = 30s
 
@@ -41,7 +46,7 @@ pub fn Run.press(edit self, keys: Str, text: Str) {
 
 pub fn Run.quit(take self) {
   terminal = Exec.stream(@child, :input) else panic("it has no terminal")
-  terminal.add("\x11".bytes)
+  terminal.add(ctrl_q.bytes)
 
   // Read to the end, since it can't end while the terminal's buffer is full.
   while tasks.limit_waits(longest_wait, () => terminal.next()) is not none {}
@@ -61,11 +66,12 @@ pub fn play(steps: [(Str, Str)]) {
 const slower_reading = 500ms
 
 // Plays the steps from this table, and panics unless opening and each step all take under `limit`.
-// Other scripts are running too, so it has three tries.
-pub fn play_within(limit: Duration, what: Str, table: Str, steps: [(Str, Str)]) {
+// Other scripts are running too, so it has three tries. A script that calls this has a name that
+// begins with timed_.
+pub fn play_within(limit: Duration, what: Str, table: Mappings, steps: [(Str, Str)]) {
   var times = List<Duration>()
   for _ in 0..3 {
-    io.save("table.json", table)
+    files.save_table(table)
     var start = Clock.monotonic(), run = Run.start()
     times = [Clock.monotonic() - start - slower_reading]
     for (keys, expected) in steps {

@@ -1,34 +1,39 @@
 // Times the built program on 5,000 names that are billed for 120,000 different days, with the
 // latest first, and then in no order.
-import io
 import random
 import ./driver { play_within }
-import ./zones { day, table_of }
+import ./files { Groups, Invoice, days }
+import ./zones { table_of }
 
 const lines_per_name = 24
 
-fn play_days(order: Str, days: [Int], title: Str) {
-  var invoice = "destination,rate,start,end\n"
-  for line, at in days {
-    invoice.add("Zone {line / lines_per_name},0.01,{day(at)},{day(at + 1)}\n")
+// A release has one second. The build that scripts are given takes three times as long as a release
+// on these files, for reading them and for the search alike.
+const limit = 3s
+
+// Each line is for one day, at its offset.
+fn play_days(order: Str, offsets: [Int], title: Str) {
+  var invoice = Invoice.dated()
+  for line, at in offsets {
+    invoice.add("Zone {line / lines_per_name}", "0.01", days(at, at + 1))
   }
 
-  io.save("invoice.csv", invoice)
-  play_within(1s, order, table_of(zones.count - 1), [("", title), ("Zone 0\r", "Saved.")])
+  invoice.save()
+  play_within(limit, order, table_of(zones.count - 1), [("", title), ("Zone 0\r", "Saved.")])
 }
 
 fn main() {
-  var groups = "group,prefix,start,end\n"
+  var groups = Groups.new()
   for zone in 0..zones.count {
-    for ending in 0..60 {
-      groups.add("Zone {zone},{(10_000 + zone) * 1000 + ending},2026-01-01,2028-01-01\n")
+    for ending in 0..zones.prefixes_per_group {
+      groups.add("Zone {zone}", "{(10_000 + zone) * 1000 + ending}", zones.in_force)
     }
   }
 
-  io.save("groups.csv", groups)
-  var days = List.filled_by(zones.count * lines_per_name, at => at + 1), rng = random.new(1)
-  play_days("the latest first", days.reversed(), "Invoice: 4999 of 5000 mapped, 4985 with a gap")
+  groups.save()
+  var offsets = List.filled_by(zones.count * lines_per_name, at => at + 1), rng = random.new(1)
+  play_days("the latest first", offsets.reversed(), "Invoice: 4999 of 5000 mapped, 4985 with a gap")
 
-  rng.shuffle(edit days)
-  play_days("in no order", days, "Invoice: 4999 of 5000 mapped, 4999 with a gap")
+  rng.shuffle(edit offsets)
+  play_days("in no order", offsets, "Invoice: 4999 of 5000 mapped, 4999 with a gap")
 }

@@ -1,11 +1,11 @@
 // Writes the files for 5,000 names, Zone 0 and so on, and groups of the same names with 60
 // prefixes.
-import io
 import random
-import time { Date }
+import ./files { Groups, Invoice, Mappings, days }
 
 pub const count = 5000
-const prefixes_per_group = 60
+pub const prefixes_per_group = 60
+pub const in_force = "2026-01-01,2028-01-01"
 
 // How the groups' prefixes overlap.
 pub type Prefixes =
@@ -21,14 +21,10 @@ pub type Rates =
   | own       // three lines at rates that no other name has
   | at_once   // the same, but on the same days, so that each name clashes with itself
 
-pub fn day(offset: Int) -> Date {
-  Date { year: 2027, month: 1, day: 1 }.plus_days(offset) else panic("that's a date")
-}
-
 pub fn write_groups(prefixes: Prefixes) {
   var deck = List.filled_by(count * prefixes_per_group, at => at + 1), rng = random.new(1)
   rng.shuffle(edit deck)
-  var text = "group,prefix,start,end\n"
+  var groups = Groups.new()
   for zone in 0..count {
     for at in 0..prefixes_per_group {
       prefix = match prefixes {
@@ -37,38 +33,37 @@ pub fn write_groups(prefixes: Prefixes) {
         :one_shared => if at == 0 { 1 } else { 1_000_000 + 59 * zone + at - 1 }
       }
 
-      text.add("Zone {zone},{prefix},2026-01-01,2028-01-01\n")
+      groups.add("Zone {zone}", "{prefix}", in_force)
     }
   }
 
-  io.save("groups.csv", text)
+  groups.save()
 }
 
 pub fn write_invoice(rates: Rates) {
-  var text = "destination,rate,start,end\n", rng = random.new(2)
+  var invoice = Invoice.dated(), rng = random.new(2)
   for zone in 0..count {
     for at in 0..if rates == :daily { 31 } else { 3 } {
-      third = "{day(10 * at)},{day(10 * at + 10)}"
-      terms = match rates {
+      third = days(10 * at, 10 * at + 10)
+      (rate, dates) = match rates {
         :daily => {
           if rng.below(10) == 0 { continue }
-          "0.0{if at == 30 and zone % 50 == 49 { 99 } else { 10 + at }},{day(at)},{day(at + 1)}"
+          ("0.0{if at == 30 and zone % 50 == 49 { 99 } else { 10 + at }}", days(at, at + 1))
         }
-        :last_odd if zone == count - 1 and at == 2 => "0.09,{third}"
-        :alike | :last_odd => "0.0{at + 1},{third}"
-        :own => "0.{at + 1}{zone.zero_pad(4)},{third}"
-        :at_once => "0.{at + 1}{zone.zero_pad(4)},{day(0)},{day(30)}"
+        :last_odd if zone == count - 1 and at == 2 => ("0.09", third)
+        :alike | :last_odd => ("0.0{at + 1}", third)
+        :own => ("0.{at + 1}{zone.zero_pad(4)}", third)
+        :at_once => ("0.{at + 1}{zone.zero_pad(4)}", days(0, 30))
       }
 
-      text.add("Zone {zone},{terms}\n")
+      invoice.add("Zone {zone}", rate, dates)
     }
   }
 
-  io.save("invoice.csv", text)
+  invoice.save()
 }
 
 // A table that maps this many of the first names to their own groups.
-pub fn table_of(mapped: Size) -> Text {
-  mappings = List.filled_by(mapped, zone => "\"Zone {zone}\": \"Zone {zone}\"")
-  "\{\"mappings\": \{{mappings.join(", ")}}}"
+pub fn table_of(mapped: Size) -> Mappings {
+  List.filled_by(mapped, zone => ("Zone {zone}", "Zone {zone}"))
 }

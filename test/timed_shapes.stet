@@ -1,10 +1,9 @@
-// Runs the built program on every pairing of overlapping prefixes and differing rates. No key may
+// Times the built program on every pairing of overlapping prefixes and differing rates. No key may
 // hold the table for so long that another run, which waits five seconds, fails as busy.
-import ./driver { play_within }
+import ./driver { ctrl_n, play_within }
 import ./zones { Prefixes, Rates, table_of }
 
 const limit = 5s
-const ctrl_n = "\x0e"
 
 fn main() {
   for prefixes in Prefixes.all {

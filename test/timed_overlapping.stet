@@ -1,10 +1,8 @@
 // Times the built program on 5,000 names whose groups overlap each other.
-import io
 import tasks
-import ./driver { Run, play_within }
+import ./driver { Run, ctrl_n, play_within }
+import ./files
 import ./zones { table_of, write_groups, write_invoice }
-
-const ctrl_n = "\x0e"
 
 fn daily_rates() {
   write_groups(:dealt)
@@ -25,7 +23,7 @@ fn same_prefixes() {
   ])
 
   // The second run's change arrives while the first is busy.
-  io.remove("table.json")
+  files.remove_table()
   var first = Run.start(), second = Run.start()
   first.press(ctrl_n, "")
   _ = tasks.sleep(50ms)
