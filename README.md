@@ -1,18 +1,43 @@
 # destmap
-A full-screen picker that maps the destination names on a partner's voice invoice to your own groups
-of dialing prefixes. It refuses a mapping that would give overlapping prefixes different rates on one
-day, and saves the others for the partner's next invoice.
+destmap is for analysts who reconcile wholesale voice invoices. Before a partner's rates can be
+compared with your own, each destination name on the invoice has to be matched to one of your groups
+of dialing prefixes. destmap is a full-screen picker for doing that. It refuses a mapping that would
+give overlapping prefixes different rates on one day, which is called a clash. It saves the other
+mappings in a table, ready for the partner's next invoice.
+
+## Trying it
+Build the program, and start it on the sample files, in a terminal of at least 80 columns by 24 rows.
 
     stet release -o out/destmap
     out/destmap sample/invoice.csv sample/groups.csv sample/table.json
 
-Type `uk fix` and Enter to map the first name, and Enter again to go on. Map the second with
-`uk mob`, and then try `o2` for the third:
+1. Type `uk fix` and press Enter, which maps the first name. Press Enter again to go to the next.
+2. Type `uk mob`, and press Enter twice in the same way.
+3. Type `o2` and press Enter. That mapping is refused, and the message says why:
 
-    Refused. Prefixes 447802 and 447 overlap from 2027-01-15 until 2027-02-01 (not
-    included). 447802 is 0.0145 under "UK Mob O2", but 447 is 0.012 under "UK Mob".
+       Refused. Prefixes 447802 and 447 overlap from 2027-01-15 until 2027-02-01 (not
+       included). 447802 is 0.0145 under "UK Mob O2", but 447 is 0.012 under "UK Mob".
 
-Down and Enter take the O2 group that starts in February, which is accepted.
+4. Press Down and then Enter to take the O2 group that starts in February, which is accepted.
+5. Press Ctrl-Q to quit.
+
+Each mapping was saved as you made it, so the next run carries on from the fourth name. To start
+afresh, delete the table:
+
+    rm sample/table.json
+
+## Keys
+| Key | What it does |
+|-|-|
+| Any text | Finds groups by parts of their names. Those that are the same as what's typed, as for Ctrl-N, come first, led by the exact spelling. A space by itself lists them all |
+| Enter | Maps the name to the selected group. With nothing typed, goes to the next name that's unmapped or has a gap |
+| Up, Down | Move through the groups that were found. With nothing typed, move through the invoice |
+| Tab, Shift-Tab | Go to the next or the previous name that's unmapped or has a gap |
+| Page Up, Page Down | Scroll the group's prefixes |
+| Escape | Clears what's typed |
+| Ctrl-X | Removes the name's mapping, if this screen shows one |
+| Ctrl-N | Maps names that have no saved mapping to the groups of the same name |
+| Ctrl-Q | Quits |
 
 ## Files
 `destmap INVOICE GROUPS TABLE` takes three files. The first two are UTF-8 CSV with a header row, and
@@ -20,21 +45,23 @@ are read once, at the start. Columns under any other headings than those below a
 spaces of any kind at the ends of a cell, including no-break ones. A space inside a rate, a prefix or
 a date is a mistake.
 
-| File | What it has |
-|-|-|
-| INVOICE | `destination` and `rate`, such as `UK Mob,0.012`. It may also have `start` and `end`, written as for groups. A line without them, or with both blank, is undated, and its rate counts on every day |
-| GROUPS | `group`, `prefix`, `start` and `end`, with a row for each prefix and period. Dates are written as 2027-02-01, and the end isn't included. For a period with no end, write 9999-12-31 |
-| TABLE | The mappings, as JSON. It's created if it's missing, and saved after each change. Keep one for each partner |
+- INVOICE has the columns `destination` and `rate`, as in `UK Mob,0.012`. It may also have `start`
+  and `end`, written as for groups. A line without them, or with both blank, is undated, and its
+  rate counts on every day.
+- GROUPS has the columns `group`, `prefix`, `start` and `end`, with a row for each prefix and period.
+  Dates are written as 2027-02-01, and the end isn't included. For a period with no end, write
+  9999-12-31.
+- TABLE holds the mappings, as JSON. It's created if it's missing, and saved after each change. Keep
+  one for each partner.
 
-## Dated lines
+## Dated lines and gaps
 A name may have several lines, and has one group for them all. A line's rate applies to a prefix on
 the days that are in both the line's dates and the prefix's period. If there are none, the prefix
 shows `not billed`.
 
 A name has a gap if one of its dated lines covers a day on which its group has no prefix at all.
-The mapping is saved and counts as mapped, but it's marked `(gap)`, and Enter, Tab and Shift-Tab
-stop at it as at an unmapped name. A new run may start there too. The message gives the first such
-run of days:
+The mapping is saved and counts as mapped, but it's marked `(gap)`. A new run starts at the first
+name that's unmapped or has a gap. The message gives the earliest stretch of days with no prefix:
 
     "Peru" is billed from 2027-01-20 until 2027-01-25 (not included), when "Lima"
     has no prefix.
@@ -60,27 +87,21 @@ gone or different, the message adds their number, and the first on the invoice:
 
     Mappings changed or removed elsewhere: 1, starting with "B".
 
-## Keys
-The screen is laid out for 80 columns by 24 rows, or more. A name, a prefix or a rate that doesn't
-fit on its row wraps onto the next. The selected name and its group are whole up to 100 characters.
-To make room for them, a gap's sentence may wait for the next key, and the key help may be hidden.
-A larger screen may be needed for longer names, or for characters that take two columns. So it may
-for names near that length whose words nearly all have ten letters or more, beside dates and a long
-rate, under a refusal that also tells of changes elsewhere.
+## Long names
+A name, a prefix or a rate that doesn't fit on its row wraps onto the next. On a screen of 80 by 24,
+the selected name and its group are shown whole if each has up to 100 characters. To make room for
+them, a gap's sentence may wait for the next key, and the key help may be hidden.
 
-| Key | What it does |
-|-|-|
-| Any text | Finds groups by parts of their names. Those that are the same as what's typed, as for Ctrl-N, come first, led by the exact spelling. A space by itself lists them all |
-| Enter | Maps the name to the selected group. With nothing typed, goes to the next unmapped name |
-| Up, Down | Move through the groups that were found. With nothing typed, move through the invoice |
-| Tab, Shift-Tab | Go to the next or the previous unmapped name |
-| Page Up, Page Down | Scroll the group's prefixes |
-| Escape | Clears what's typed |
-| Ctrl-X | Removes the name's mapping, if this screen shows one |
-| Ctrl-N | Maps names that have no saved mapping to the groups of the same name |
-| Ctrl-Q | Quits |
+You may need a larger screen in these cases:
+- A name has over 100 characters, or has characters that take two columns.
+- A name is near that length and nearly all its words have ten letters or more. This matters only
+  when the invoice has dates and a long rate, and the message is a refusal that also tells of
+  changes elsewhere.
+- Names are near that length, and a prefix or a rate is so long that the prefix's row wraps. The end
+  of that row may then be out of sight.
 
 ## What's proved
+The compiler proves these statements for every input.
 - Two prefixes overlap exactly when one begins with the other. Two periods overlap exactly when each
   starts before the other ends, which is when some day is in both.
 - Enter refuses a mapping exactly when a call that it covers would cost two rates on this invoice,
@@ -117,39 +138,46 @@ The proofs start from the rows that were read from the CSV files. They don't cov
 screen, or Stet's `io.update`, which locks, writes and syncs the file. They don't rule out a panic.
 
 ## What's checked as it runs
+These aren't proved, but the program tests them each time.
 - A prefix is digits, a period ends after it starts, and a name isn't blank.
 - No mapping that Ctrl-N adds gives a call two rates. The proved search checks them before the save.
 - The selected row exists, and so does the group whose prefixes are shown.
 
 ## What's only tested
-- Reading the CSV files, and finding groups by parts of their names.
-- The screen and its keys, including that the highlighted name and group are the ones that get
-  mapped, the heading's counts, Ctrl-N's message, a gap's words and `not billed`. src/model.tests
-  has two analysts press random keys on generated invoices, and compares both screens and the file
-  with a plain model after each step.
-- That names, prefixes, rates and dates aren't cut short at 80 by 24, and that a long message doesn't
-  cut the selected name or its group.
-- That a change which was written stays on the disk: after a kill, a power cut, a full or failing
-  disk, and with several runs at once.
-- The speeds below. The scripts in test/ hold the first three shapes to time limits, and the rest
-  were timed by hand.
+- Reading the CSV files is only tested, and so is finding groups by parts of their names.
+- The screen and its keys are only tested. That includes the heading's counts, Ctrl-N's message, a
+  gap's words, `not billed`, and that the highlighted name and group are the ones that get mapped.
+  src/model.tests has two analysts press random keys on generated invoices, and compares both
+  screens and the file with a plain model after each step.
+- Tests check that names, prefixes, rates and dates are whole, within the limits under "Long names".
+- Tests check that a change which was written stays on the disk after a kill, a power cut, a full or
+  failing disk, and with several runs at once.
+- The speeds below were timed by hand. The scripts named test/timed_* hold the table's shapes to
+  looser limits, apart from its last row.
+
+To check all this yourself, run `stet prove --thorough` and `stet test --thorough --scripts`.
 
 ## Speed
-These are the seconds that a release took, with 5,000 names and 300,000 rows of prefixes. Opening
-and Enter are timed with the other names mapped, and Ctrl-N with no table.
+With 5,000 names and 300,000 rows of prefixes, each step usually takes under a second. These are the
+seconds that a release took. Opening and Enter are timed with the other names mapped, and Ctrl-N with
+no table.
 
 | The groups | The rates | Opening | Enter | Ctrl-N |
 |-|-|-|-|-|
 | Each overlaps hundreds of others | Daily for a month, with 2% of names at odds | 0.7 | 0.3 | 0.7 |
 | All list the same 60 prefixes | Three dated lines, with one name at odds | 0.2 | 0.1 | 0.2 |
 | All share one short prefix | Three dated lines, at each name's own rates | 0.3 | 0.2 | 0.3 |
-| None overlap | Undated, or three dated lines | 0.4 | 0.2 | 0.2 |
 | All list the same prefixes, or share one | Daily for a month, with 2% of names at odds | 0.9 | 1.1 | 1.1 |
+| None overlap | 120,000 different days, with the latest first | 0.5 | 0.2 | 0.2 |
+| None overlap | Undated, or three dated lines | 0.4 | 0.2 | 0.2 |
 
-It's no slower if thousands of names, rates or dates share one group. Two shapes are still slow,
-and while a change takes over five seconds, another run's may fail as busy:
-- Thousands of groups list one prefix, and hundreds of their names don't clash, though thousands of
-  the others disagree with each other. With daily rates, half the names at odds on one day, and a
-  tenth not billed for that day, each step takes about 20 seconds.
-- Thousands of groups at different rates list one prefix, but only for days that aren't billed. Each
-  step takes about 25 seconds.
+It's no slower if thousands of names, rates or dates share one group.
+
+It can be slow when thousands of groups list the same prefix, since it may then have to compare them
+in pairs. While one run's change takes over five seconds, another run's may fail as busy. Two such
+cases are known:
+- Thousands of those groups' names clash with each other, but hundreds more clash with none. For
+  example, the rates are daily, half the names disagree on one day, and a tenth aren't billed for
+  that day. Each step then takes about 20 seconds.
+- The groups' names have different rates, but the groups list that prefix only for days that aren't
+  billed, so they don't clash. Each step then takes about 25 seconds.
