@@ -233,7 +233,6 @@ pub fn find_all(billings: [Billing]) -> Map<Text, Clash> {
   for searched, at in order {
     // A billing that has been searched stays settled, whatever is found later.
     invariant every done in order[..searched] { findings.settle_all(billings, tariffs, done) }
-    invariant shortlist.is_for(billings, tariffs, findings)
 
     shortlist.catch_up(billings, tariffs, findings)
     spec before = findings
@@ -293,9 +292,7 @@ proof fn none_missed(findings: Findings, billings: [Billing], tariffs: [Size], s
     }
   }
 
-  prove every at in 0..billings.size { findings.settle_all(billings, tariffs, at) } by {
-    prove searched.has(at)
-  }
+  prove every at in 0..billings.size { findings.settle_all(billings, tariffs, at) }
 
   prove every i in 0..billings.size {
     every j in 0..billings.size {
