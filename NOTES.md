@@ -18,8 +18,8 @@
 9. Ctrl-N maps a name only to a group of the same name, and never changes or removes a mapping that
    the table already has. The number in its message is the number of mappings that it saved.
 10. Typing a name offers first the group that Ctrl-N would take for it.
-11. A run that finds one of its invoice's mappings changed or removed elsewhere, or replaces one that
-    it didn't show, says so.
+11. A run that finds one of its invoice's mappings changed or removed elsewhere, or replaces one
+    that it didn't show, says so.
 
 ## Other rules
 

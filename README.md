@@ -6,7 +6,8 @@ give overlapping prefixes different rates on one day, which is called a clash. I
 mappings in a table, ready for the partner's next invoice.
 
 ## Trying it
-Build the program, and start it on the sample files, in a terminal of at least 80 columns by 24 rows.
+Build the program, and start it on the sample files, in a terminal of at least 80 columns by 24
+rows.
 
     stet release -o out/destmap
     out/destmap sample/invoice.csv sample/groups.csv sample/table.json
@@ -42,15 +43,15 @@ afresh, delete the table:
 ## Files
 `destmap INVOICE GROUPS TABLE` takes three files. The first two are UTF-8 CSV with a header row, and
 are read once, at the start. Columns under any other headings than those below are ignored. So are
-spaces of any kind at the ends of a cell, including no-break ones. A space inside a rate, a prefix or
-a date is a mistake.
+spaces of any kind at the ends of a cell, including no-break ones. A space inside a rate, a prefix
+or a date is a mistake.
 
 - INVOICE has the columns `destination` and `rate`, as in `UK Mob,0.012`. It may also have `start`
   and `end`, written as for groups. A line without them, or with both blank, is undated, and its
   rate counts on every day.
-- GROUPS has the columns `group`, `prefix`, `start` and `end`, with a row for each prefix and period.
-  Dates are written as 2027-02-01, and the end isn't included. For a period with no end, write
-  9999-12-31.
+- GROUPS has the columns `group`, `prefix`, `start` and `end`, with a row for each prefix and
+  period. Dates are written as 2027-02-01, and the end isn't included. For a period with no end,
+  write 9999-12-31.
 - TABLE holds the mappings, as JSON. It's created if it's missing, and saved after each change. Keep
   one for each partner.
 
@@ -159,8 +160,8 @@ To check all this yourself, run `stet prove --thorough` and `stet test --thoroug
 
 ## Speed
 With 5,000 names and 300,000 rows of prefixes, each step usually takes under a second. These are the
-seconds that a release took. Opening and Enter are timed with the other names mapped, and Ctrl-N with
-no table.
+seconds that a release took. Opening and Enter are timed with the other names mapped, and Ctrl-N
+with no table.
 
 | The groups | The rates | Opening | Enter | Ctrl-N |
 |-|-|-|-|-|
